@@ -1,0 +1,20 @@
+# Notes
+
+## Open questions about the spec
+- **May one installed part satisfy two required parts?** We say no, as the safer answer: each required part needs an installed part of its own, and a number that is listed twice needs two. So an assembly in which one new part does the work of two old ones is reported as missing a part.
+- **How much does a cycle spoil?** If the replacements of a required part lead into a cycle, nobody can tell which of those parts is newer. So the whole check fails with that cycle, even for assemblies that hold the required part itself. A cycle that no required part leads to is never read, and isn't reported.
+- **Does a newer part inherit the mixing restrictions of the part that it replaces?** We say no. Only the pairs that the catalog lists are forbidden.
+
+## Rules that must always hold
+1. An assembly is compliant only if every required part is installed, or a replacement for it is, and no installed part is counted twice.
+2. A chain never steps from a newer part back to an older one.
+3. Every step in a chain is an entry in the catalog.
+4. A cycle in the catalog is reported, not followed.
+5. An assembly is compliant only if none of its installed parts form a forbidden pair.
+6. An assembly that meets the directive is never refused.
+7. Checking never changes the catalog.
+
+## Other rules
+- A part that the catalog lists as its own replacement is a cycle, and so are two parts that replace each other.
+- A part that is listed as incompatible with itself may be installed once, but not twice.
+- A directive that requires no parts is met by any assembly that has no forbidden pair.

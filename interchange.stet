@@ -1,0 +1,6 @@
+// Decides whether the parts installed on aircraft assemblies satisfy an airworthiness directive,
+// even when newer part numbers have superseded the ones that it names.
+
+pub module
+
+must be proved
