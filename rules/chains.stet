@@ -1,0 +1,122 @@
+// Finds the chains of replacements that lead from a required part to newer ones.
+
+import ./replacements { Replacements, rank }
+
+// Says that the catalog lists `newer` as a direct replacement for `older`.
+pub spec fn is_step(replacements: Replacements, older: Str, newer: Str) -> Bool {
+  replacements.newer.has(older) and replacements.newer[older].has(newer)
+}
+
+// A part by itself is a chain, of no steps.
+pub spec fn is_chain(replacements: Replacements, parts: [Text], from: Str, to: Str) -> Bool {
+  parts.size > 0
+    and parts[0] == from
+    and parts[parts.size - 1] == to
+    and every i in 1..parts.size { is_step(replacements, parts[i - 1], parts[i]) }
+}
+
+// A required part and every part that may stand in for it, nearest first. Each has the position of
+// the part that it was found to replace. The required part is first, and has its own position.
+pub type StandIns {
+  pub readonly required: Text,
+  pub readonly source: ProofOnly<Replacements>,
+  previous: Map<Text, Size>,
+}
+  claim is_tree(@source, @required, @previous), is_closed(@source, @previous, @previous.size)
+
+// Every part but the first replaces an earlier one.
+spec fn is_tree(replacements: Replacements, required: Str, previous: Map<Text, Size>) -> Bool {
+  previous.size > 0 and previous.key_at(0) == required and every i in 1..previous.size {
+    previous.value_at(i) < i
+      and is_step(replacements, previous.key_at(previous.value_at(i)), previous.key_at(i))
+  }
+}
+
+// The replacements of the first `count` parts have all been found.
+spec fn is_closed(replacements: Replacements, previous: Map<Text, Size>, count: Int) -> Bool {
+  every part, _ in previous {
+    replacements.newer.has(part)
+      and if (previous.position(part) else 0) < count {
+        every newer in replacements.newer[part] { previous.has(newer) }
+      }
+  }
+}
+
+// The search is breadth first, so that each chain is as short as it can be.
+pub fn StandIns.find(replacements: Replacements, required: Str) -> StandIns {
+  proved require replacements.newer.has(required)
+  claim result.required == required and identical(result.source, replacements)
+
+  var previous = Map<Text, Size>(), at: Size = 0
+  previous[required] = 0
+  while at < previous.size {
+    invariant is_tree(replacements, required, previous), is_closed(replacements, previous, at)
+
+    older = copy previous.key_at(at)
+    for done, newer in replacements.newer[older] {
+      invariant at < previous.size and previous.key_at(at) == older
+      invariant is_tree(replacements, required, previous), is_closed(replacements, previous, at)
+      invariant every i in 0..done { previous.has(replacements.newer[older][i]) }
+
+      if not previous.has(newer) { previous[newer] = at }
+    }
+
+    at += 1
+  }
+
+  StandIns { required, source: proof_only(replacements), previous }
+}
+
+pub fn StandIns.has(self, part: Str) -> Bool { @previous.has(part) }
+
+// Returns the chain from the required part to one of its stand-ins, oldest first.
+pub fn StandIns.chain_to(self, part: Str) -> List<Text> {
+  require @has(part)
+  claim is_chain(@source, result, @required, part)
+
+  var at = @previous.position(part) else panic("the part is a stand-in")
+  var parts: List<Text> = [part]
+  while at > 0 {
+    invariant at < @previous.size
+      and parts.size > 0
+      and parts[0] == part
+      and parts[parts.size - 1] == @previous.key_at(at)
+    invariant every i in 1..parts.size { is_step(@source, parts[i], parts[i - 1]) }
+    decreases at
+
+    at = @previous.value_at(at)
+    parts.push(@previous.key_at(at))
+  }
+
+  parts.reverse()
+  parts
+}
+
+// No part that a chain leads to is overlooked.
+pub proof fn chain_ends_at_stand_in(stand_ins: StandIns, parts: [Text], to: Str) {
+  require is_chain(stand_ins.source, parts, stand_ins.required, to)
+  claim stand_ins.has(to)
+
+  prove every i in 0..parts.size { stand_ins.has(parts[i]) }
+}
+
+// A chain never comes back to a part, and the catalog never lists one of its earlier parts as a
+// replacement for a later one.
+pub spec fn only_moves_forward(replacements: Replacements, parts: [Text]) -> Bool {
+  every later in 0..parts.size {
+    every earlier in 0..later {
+      parts[earlier] != parts[later] and not is_step(replacements, parts[later], parts[earlier])
+    }
+  }
+}
+
+pub proof fn chain_moves_forward(replacements: Replacements, parts: [Text], from: Str, to: Str) {
+  require is_chain(replacements, parts, from, to)
+  claim only_moves_forward(replacements, parts)
+
+  prove every later in 0..parts.size {
+    every earlier in 0..later {
+      rank(replacements.newer, parts[later]) < rank(replacements.newer, parts[earlier])
+    }
+  }
+}
