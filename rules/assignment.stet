@@ -1,0 +1,226 @@
+// Gives each requirement an installed part of its own, where that can be done.
+//
+// Requirements and installed parts are both known by their positions. `candidates` has, for each
+// requirement, the installed parts that could meet it. Taking the first free one isn't enough,
+// since it may be the only one that meets a later requirement. So this finds a maximum matching.
+
+// Says that `chosen` meets every requirement, each with a different one of its candidates.
+pub spec fn meets_all(candidates: [List<Size>], chosen: [Size]) -> Bool {
+  chosen.size == candidates.size
+    and (every i in 0..chosen.size { candidates[i].has(chosen[i]) })
+    and every i in 0..chosen.size {
+      every j in 0..i { chosen[i] != chosen[j] }
+    }
+}
+
+pub spec fn cannot_meet_all(candidates: [List<Size>]) -> Bool {
+  every chosen: List<Size> { not meets_all(candidates, chosen) }
+}
+
+// Returns the part for each requirement, or none for as few of them as possible. A requirement that
+// can have an exact part gets it before any other requirement can.
+pub fn assign(
+  candidates: [List<Size>],
+  part_count: Size,
+  is_exact: fn(Size, Size) -> Bool,
+) -> List<Size?> {
+  proved require are_in_range(candidates, part_count)
+  claim result.size == candidates.size
+  claim every i, choice in result {
+    if choice is some(part) { candidates[i].has(part) }
+  }
+
+  claim every i in 0..result.size {
+    every j in 0..i { result[i] is none or result[i] != result[j] }
+  }
+
+  claim every i, choice in result {
+    if choice is none {
+      cannot_meet_all(candidates) and every part in candidates[i] { result.has(some(part)) }
+    }
+  }
+
+  var matching = Matching {
+    chosen: List.filled(candidates.size, none),
+    holders: List.filled(part_count, none),
+  }
+
+  for requirement, parts in candidates {
+    invariant matching.is_valid(candidates) and matching.holders.size == part_count
+
+    free = parts.first_where(part => matching.holders[part] is none and is_exact(requirement, part))
+    if free is some(part) { _ = matching.give(requirement, part) }
+  }
+
+  for requirement in 0..candidates.size {
+    invariant matching.is_valid(candidates) and matching.holders.size == part_count
+    invariant every i in 0..requirement {
+      if matching.chosen[i] is none {
+        cannot_meet_all(candidates)
+          and every part in candidates[i] { matching.holders[part] is not none }
+      }
+    }
+
+    if matching.chosen[requirement] is none { matching.make_room(candidates, requirement) }
+  }
+
+  matching.chosen
+}
+
+pub spec fn are_in_range(candidates: [List<Size>], part_count: Int) -> Bool {
+  every parts in candidates {
+    every part in parts { part < part_count }
+  }
+}
+
+// The part that each requirement has, and the requirement that has each part.
+type Matching { chosen: List<Size?>, holders: List<Size?> }
+
+spec fn Matching.is_valid(self, candidates: [List<Size>]) -> Bool {
+  @chosen.size == candidates.size
+    and are_in_range(candidates, @holders.size)
+    and (every i, choice in @chosen {
+      if choice is some(part) {
+        candidates[i].has(part) and part < @holders.size and @holders[part] == i
+      }
+    })
+    and every part, holder in @holders {
+      if holder is some(i) { i < @chosen.size and @chosen[i] == part }
+    }
+}
+
+// Gives a free part to a requirement, and returns the part that it gives up.
+fn Matching.give(edit self, requirement: Size, part: Size) -> Size? {
+  given_up = replace(edit @chosen[requirement], part)
+  if given_up is some(freed) { @holders[freed] = none }
+  @holders[part] = requirement
+  given_up
+}
+
+// Finds a part for `start`, moving other requirements to other parts if it has to.
+fn Matching.make_room(edit self, candidates: [List<Size>], start: Size) {
+  proved require @is_valid(candidates), start < @chosen.size, @chosen[start] is none
+  claim @is_valid(candidates) and @keeps_all_of(old self)
+  claim if @chosen[start] is none {
+    cannot_meet_all(candidates) and every part in candidates[start] { @holders[part] is not none }
+  }
+
+  // The requirements that might move, each with the position here of one that wants its part.
+  var movers = Map<Size, Size>(), at: Size = 0
+  movers[start] = 0
+  while at < movers.size {
+    invariant identical(self, old self), @is_search(candidates, movers), movers.key_at(0) == start
+    invariant every i in 0..at { @are_held_by(candidates[movers.key_at(i)], movers) }
+
+    requirement = movers.key_at(at)
+    for done, part in candidates[requirement] {
+      invariant at < movers.size and movers.key_at(at) == requirement
+      invariant identical(self, old self), @is_search(candidates, movers), movers.key_at(0) == start
+      invariant every i in 0..at { @are_held_by(candidates[movers.key_at(i)], movers) }
+      invariant @are_held_by(candidates[requirement][..done], movers)
+
+      holder = @holders[part] else {
+        @move_along(candidates, movers, at, part)
+        return
+      }
+
+      if not movers.has(holder) { movers[holder] = at }
+    }
+
+    at += 1
+  }
+
+  prove every chosen: List<Size> { not meets_all(candidates, chosen) } by {
+    too_few_parts(self, candidates, movers, chosen)
+  }
+}
+
+spec fn Matching.keeps_all_of(self, before: Matching) -> Bool {
+  @chosen.size == before.chosen.size
+    and @holders.size == before.holders.size
+    and (every i, choice in before.chosen { choice is none or @chosen[i] is not none })
+    and every part, holder in before.holders { holder is none or @holders[part] is not none }
+}
+
+spec fn Matching.are_held_by(self, parts: [Size], movers: Map<Size, Size>) -> Bool {
+  every part in parts {
+    part < @holders.size and @holders[part] is some(holder) and movers.has(holder)
+  }
+}
+
+// The first mover has no part, and each of the others has one that an earlier mover could use.
+spec fn Matching.is_search(self, candidates: [List<Size>], movers: Map<Size, Size>) -> Bool {
+  movers.size > 0
+    and @chosen.size == candidates.size
+    and (every i in 0..movers.size { movers.key_at(i) < @chosen.size })
+    and @chosen[movers.key_at(0)] is none
+    and every i in 1..movers.size {
+      movers.value_at(i) < i
+        and @chosen[movers.key_at(i)] is some(part)
+        and candidates[movers.key_at(movers.value_at(i))].has(part)
+    }
+}
+
+// Gives a free part to the mover at `last`, its old part to the mover that wanted that, and so on.
+fn Matching.move_along(
+  edit self,
+  candidates: [List<Size>],
+  movers: Map<Size, Size>,
+  last: Size,
+  free: Size,
+) {
+  proved require @is_valid(candidates), @is_search(candidates, movers), last < movers.size
+  proved require candidates[movers.key_at(last)].has(free), @holders[free] is none
+  claim @is_valid(candidates) and @keeps_all_of(old self) and @chosen[movers.key_at(0)] is not none
+
+  var at = last, part = free
+  loop {
+    invariant @is_valid(candidates), at < movers.size, @holders.size == old @holders.size
+    invariant candidates[movers.key_at(at)].has(part), @holders[part] is none
+    invariant every i in 0..=at { @chosen[movers.key_at(i)] == (old @chosen)[movers.key_at(i)] }
+    invariant every i, choice in old @chosen { choice is none or @chosen[i] is not none }
+    invariant every other, holder in old @holders {
+      other == part or holder is none or @holders[other] is not none
+    }
+
+    decreases at
+
+    prove every i in 0..=at { movers.position(movers.key_at(i)) == i }
+    part = @give(movers.key_at(at), part) else return
+    at = movers.value_at(at)
+  }
+}
+
+// If the movers hold all of their candidates, and one has none, they outnumber those candidates.
+proof fn too_few_parts(
+  matching: Matching,
+  candidates: [List<Size>],
+  movers: Map<Size, Size>,
+  chosen: [Size],
+) {
+  require matching.is_valid(candidates), matching.is_search(candidates, movers)
+  require every i in 0..movers.size { matching.are_held_by(candidates[movers.key_at(i)], movers) }
+  claim not meets_all(candidates, chosen)
+
+  if meets_all(candidates, chosen) {
+    prove every i in 0..movers.size { candidates[movers.key_at(i)].has(chosen[movers.key_at(i)]) }
+    prove every i in 0..movers.size { movers.position(movers.key_at(i)) == i }
+    rivals = range_list(0, movers.size).map(i => rival(matching, movers, chosen, i))
+    prove every i in 0..movers.size {
+      1 <= rivals[i] < movers.size
+        and matching.chosen[movers.key_at(rivals[i])] == chosen[movers.key_at(i)]
+    }
+
+    prove rivals.all_distinct(each => each)
+    pigeonhole_in_range(rivals, each => each, 1, movers.size)
+  }
+}
+
+// The position of the mover that now holds the part which `chosen` gives to the mover at `at`.
+spec fn rival(matching: Matching, movers: Map<Size, Size>, chosen: [Size], at: Int) -> Int {
+  if not (0 <= at < movers.size) { return -1 }
+  part = chosen.get(movers.key_at(at)) else return -1
+  if part >= matching.holders.size { return -1 }
+  holder = matching.holders[part] else return -1
+  movers.position(holder) else -1
+}

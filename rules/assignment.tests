@@ -1,0 +1,20 @@
+fn assigned(candidates: [List<Size>]) -> List<Size?> { assign(candidates, 4, (_, _) => false) }
+
+test "a part meets only one requirement, and the earlier one has it" {
+  expect assigned([[0], [0]]) == [0, none]
+}
+
+test "a requirement gives up its part when it can use another" {
+  expect assigned([[0, 1], [0]]) == [1, 0]
+  expect assigned([[0, 1], [1, 2], [2, 3], [0]]) == [1, 2, 3, 0]
+}
+
+test "a requirement that can't be met doesn't stop a later one" {
+  expect assigned([[0], [], [0], [0, 1]]) == [0, none, none, 1]
+}
+
+test "an exact part goes to its own requirement first" {
+  expect assign([[0], [0]], 1, (requirement, _) => requirement == 1) == [none, 0]
+}
+
+expect assigned([]).is_empty()
