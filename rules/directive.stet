@@ -1,0 +1,183 @@
+// Matches a directive's required parts with the parts on one assembly.
+
+import ./assignment { assign, cannot_meet_all, meets_all }
+import ./chains {
+  StandIns, chain_ends_at_stand_in, chain_moves_forward, is_chain, only_moves_forward,
+}
+import ./replacements { Replacements }
+import ./report { Chain, Finding }
+
+// The stand-ins for each required part. They're found once, and serve for every assembly.
+pub type Directive {
+  pub readonly required: List<Text>,
+  pub readonly source: ProofOnly<Replacements>,
+  stand_ins: Map<Text, StandIns>,
+}
+  claim every part in @required { @stand_ins.has(part) }
+  claim every part, found in @stand_ins {
+    found.required == part and identical(found.source, @source)
+  }
+
+pub fn Directive.new(required: [Text], replacements: Replacements) -> Directive {
+  proved require every part in required { replacements.newer.has(part) }
+  claim result.required == required and identical(result.source, replacements)
+
+  var stand_ins = Map<Text, StandIns>()
+  for part in required {
+    if not stand_ins.has(part) { stand_ins[part] = StandIns.find(replacements, part) }
+  }
+
+  Directive { required, source: proof_only(replacements), stand_ins }
+}
+
+// Says that a chain leads from a required part to an installed one.
+pub spec fn meets(replacements: Replacements, part: Str, installed: [Text], chain: Chain) -> Bool {
+  chain.position < installed.size
+    and is_chain(replacements, chain.parts, part, installed[chain.position])
+}
+
+// Says that these chains meet every required part, each with a different installed part.
+pub spec fn satisfy(
+  replacements: Replacements,
+  required: [Text],
+  installed: [Text],
+  chains: [Chain],
+) -> Bool {
+  chains.size == required.size
+    and (every i in 0..chains.size { meets(replacements, required[i], installed, chains[i]) })
+    and every i in 0..chains.size {
+      every j in 0..i { chains[i].position != chains[j].position }
+    }
+}
+
+// Says that each finding is about its own required part, and that each chain holds.
+pub spec fn are_sound(
+  replacements: Replacements,
+  required: [Text],
+  installed: [Text],
+  findings: [Finding],
+) -> Bool {
+  findings.size == required.size and every i, finding in findings {
+    match finding {
+      :met(chain) => meets(replacements, required[i], installed, chain)
+        and only_moves_forward(replacements, chain.parts)
+      :missing(part) => part == required[i]
+    }
+  }
+}
+
+pub spec fn count_no_part_twice(findings: [Finding]) -> Bool {
+  every i in 0..findings.size {
+    every j in 0..i {
+      if findings[i] is :met(a) and findings[j] is :met(b) { a.position != b.position }
+    }
+  }
+}
+
+// Says that a part is only called missing if no choice of chains would satisfy the directive, and
+// if every installed part that could stand in for it meets another requirement.
+pub spec fn are_complete(
+  replacements: Replacements,
+  required: [Text],
+  installed: [Text],
+  findings: [Finding],
+) -> Bool {
+  every finding in findings {
+    if finding is :missing(part) {
+      (every chains: List<Chain> { not satisfy(replacements, required, installed, chains) })
+        and every chain: Chain {
+          if meets(replacements, part, installed, chain) { is_used(findings, chain.position) }
+        }
+    }
+  }
+}
+
+spec fn is_used(findings: [Finding], position: Size) -> Bool {
+  any finding in findings { finding is :met(chain) and chain.position == position }
+}
+
+pub fn Directive.findings(self, installed: [Text]) -> List<Finding> {
+  claim are_sound(@source, @required, installed, result), count_no_part_twice(result)
+  claim are_complete(@source, @required, installed, result)
+
+  candidates = @required.map(part => @candidates(part, installed))
+  chosen = assign(candidates, installed.size, (i, position) => @required[i] == installed[position])
+  var findings = List<Finding>()
+  for i, part in @required {
+    invariant findings.size == i and are_sound(@source, @required[..i], installed, findings)
+    invariant every j in 0..i { chosen[j] == position_of(findings[j]) }
+
+    findings.push(@finding(part, installed, chosen[i]))
+  }
+
+  // Any chains that satisfied the directive would have been a way to meet every requirement.
+  prove every chains: List<Chain> {
+    if satisfy(@source, @required, installed, chains) { not cannot_meet_all(candidates) }
+  } by {
+    prove meets_all(candidates, chains.map(chain => chain.position))
+  }
+
+  // What's known about the positions carries over to the findings.
+  prove every choice in chosen {
+    if choice is some(position) { is_used(findings, position) }
+  }
+
+  prove every i, finding in findings {
+    if finding is :missing(part) {
+      chosen[i] is none
+        and part == @required[i]
+        and cannot_meet_all(candidates)
+        and every position in candidates[i] { is_used(findings, position) }
+    }
+  }
+
+  findings
+}
+
+spec fn position_of(finding: Finding) -> Size? {
+  if finding is :met(chain) { chain.position } else { none }
+}
+
+// Returns the positions of the installed parts that could meet a requirement.
+fn Directive.candidates(self, part: Str, installed: [Text]) -> List<Size> {
+  proved require @stand_ins.has(part)
+  claim every position in result {
+    position < installed.size and @stand_ins[part].has(installed[position])
+  }
+
+  claim every chain: Chain {
+    if meets(@source, part, installed, chain) { result.has(chain.position) }
+  }
+
+  stand_ins = @stand_ins[part]
+  var positions = List<Size>()
+  for position, other in installed {
+    invariant every i in 0..position {
+      if stand_ins.has(installed[i]) { positions.has(i) }
+    }
+
+    if stand_ins.has(other) { positions.push(position) }
+  }
+
+  prove every chain: Chain {
+    if meets(@source, part, installed, chain) { positions.has(chain.position) }
+  } by {
+    chain_ends_at_stand_in(stand_ins, chain.parts, installed[chain.position])
+  }
+
+  positions
+}
+
+fn Directive.finding(self, part: Str, installed: [Text], chosen: Size?) -> Finding {
+  proved require @stand_ins.has(part)
+  proved require if chosen is some(position) {
+    position < installed.size and @stand_ins[part].has(installed[position])
+  }
+
+  claim position_of(result) == chosen, are_sound(@source, [part], installed, [result])
+
+  position = chosen else return :missing(part)
+  parts = @stand_ins[part].chain_to(installed[position])
+  proof chain_moves_forward(@source, parts, part, installed[position])
+  :met(Chain { parts, position })
+}

@@ -1,0 +1,34 @@
+// What the package says about one assembly.
+
+import ./mixing { ForbiddenPair }
+
+// How an installed part meets a requirement.
+pub data Chain {
+  // The required part, and then each replacement in turn, up to the installed part. It's just one
+  // part if the required part itself is installed.
+  parts: List<Text>,
+  // Where that part is in the assembly's `installed` list.
+  position: Size,
+}
+
+// What was found for one required part.
+pub type Finding = met(Chain) | missing(Text)
+
+pub data Report {
+  assembly: Text,
+  // One for each required part, in the directive's order.
+  findings: List<Finding>,
+  forbidden_pairs: List<ForbiddenPair>,
+}
+
+// An assembly complies if it has no missing part and no forbidden pair.
+pub fn Report.is_compliant(self) -> Bool {
+  claim result == (@forbidden_pairs.size == 0 and every finding in @findings { finding is :met(_) })
+
+  @forbidden_pairs.is_empty() and @findings.all(finding => finding is :met(_))
+}
+
+// The required parts that weren't met, in the directive's order.
+pub fn Report.missing_parts(self) -> List<Text> {
+  @findings.filter_map(finding => if finding is :missing(part) { part } else { none })
+}
