@@ -4,3 +4,132 @@
 pub module
 
 must be proved
+
+import ./rules/catalog { ask }
+import ./rules/directive { Directive, are_complete, are_sound, count_no_part_twice }
+import ./rules/mixing { are_forbidden_pairs, forbidden_pairs, read_restrictions, was_restricted }
+import ./rules/replacements { Replacements, was_listed, was_listed_as_cycle }
+import ./rules/mixing as mixing
+import ./rules/report
+
+pub type Entry = catalog.Entry
+pub type Report = report.Report
+pub type Finding = report.Finding
+pub type Chain = report.Chain
+pub type ForbiddenPair = mixing.ForbiddenPair
+pub type Cycle = replacements.Cycle
+
+// `installed` has a part number for each part, so a number is repeated if there are several.
+pub data Assembly { name: Text, installed: List<Text> }
+
+// Returns a report for each assembly, in order. Each required part needs an installed part of its
+// own, which is either that part or one that a chain of replacements leads to.
+//
+// It fails if the replacements of a required part lead into a cycle, or if `lookup` fails.
+pub fn check<E>(
+  required: [Text],
+  assemblies: [Assembly],
+  lookup: readonly fn(Str) -> Entry fails E,
+) -> List<Report> fails Cycle | E {
+  claim if succeeds {
+    result.size == assemblies.size
+      and every i in 0..result.size { result[i].assembly == assemblies[i].name }
+  }
+
+  // Each report is exactly right for the replacements and the restrictions that were read.
+  claim if succeeds {
+    any Replacements.read(_, _) returned replacements {
+      every i in 0..assemblies.size {
+        has_right_findings(replacements, required, assemblies[i].installed, result[i])
+      }
+    }
+  }
+
+  claim if succeeds {
+    any read_restrictions(_, _) returned restrictions {
+      every i in 0..assemblies.size {
+        are_forbidden_pairs(restrictions, assemblies[i].installed, result[i].forbidden_pairs)
+      }
+    }
+  }
+
+  claim if fails Cycle { parts } { was_listed_as_cycle(parts) }
+
+  // The harm to rule out is an unsafe assembly that passes. This goes by the lookup's own answers.
+  claim if succeeds {
+    every i in 0..assemblies.size {
+      if result[i].is_compliant() {
+        has_every_part(required, assemblies[i].installed, result[i].findings)
+          and mixes_safely(assemblies[i].installed)
+      }
+    }
+  }
+
+  directive = Directive(required, Replacements.read(required, lookup))
+  restrictions = read_restrictions(installed_parts(assemblies), lookup)
+  var reports = List<Report>()
+  for done, assembly in assemblies {
+    invariant reports.size == done
+    invariant every i in 0..done { reports[i].assembly == assemblies[i].name }
+    invariant every i in 0..done {
+      has_right_findings(directive.source, required, assemblies[i].installed, reports[i])
+    }
+
+    invariant every i in 0..done {
+      are_forbidden_pairs(restrictions, assemblies[i].installed, reports[i].forbidden_pairs)
+    }
+
+    reports.push(Report {
+      assembly: assembly.name,
+      findings: directive.findings(assembly.installed),
+      forbidden_pairs: forbidden_pairs(restrictions, assembly.installed),
+    })
+  }
+
+  reports
+}
+
+fn installed_parts(assemblies: [Assembly]) -> Set<Text> {
+  claim every assembly in assemblies {
+    every part in assembly.installed { result.has(part) }
+  }
+
+  var parts = Set<Text>()
+  for assembly in assemblies { parts.extend(assembly.installed) }
+  parts
+}
+
+spec fn has_right_findings(
+  replacements: Replacements,
+  required: [Text],
+  installed: [Text],
+  report: Report,
+) -> Bool {
+  are_sound(replacements, required, installed, report.findings)
+    and count_no_part_twice(report.findings)
+    and are_complete(replacements, required, installed, report.findings)
+}
+
+// Each required part leads to an installed part of its own, by steps that the lookup listed.
+spec fn has_every_part(required: [Text], installed: [Text], findings: [Finding]) -> Bool {
+  findings.size == required.size
+    and count_no_part_twice(findings)
+    and every i, finding in findings {
+      finding is :met(Chain { parts, position })
+        and parts.size > 0
+        and position < installed.size
+        and parts[0] == required[i]
+        and parts[parts.size - 1] == installed[position]
+        and every step in 1..parts.size { was_listed(parts[step - 1], parts[step]) }
+    }
+}
+
+// The lookup was asked about each installed part, and named none of the others as incompatible.
+spec fn mixes_safely(installed: [Text]) -> Bool {
+  every i in 0..installed.size {
+    any ask(part, _) returned entry {
+      part == installed[i]
+        and every j in 0..installed.size { j == i or not entry.incompatible_with.has(installed[j]) }
+    }
+  }
+}

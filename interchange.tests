@@ -1,0 +1,97 @@
+import ./rules/samples { Sample }
+
+fn pump_catalog() -> Sample {
+  Sample([("PUMP-1", "PUMP-2"), ("PUMP-2", "PUMP-3"), ("SEAL-1", "SEAL-2")], [("PUMP-3", "SEAL-1")])
+}
+
+fn check_one(required: [Text], installed: [Text]) -> Report {
+  sample = pump_catalog()
+  check(required, [Assembly { name: "left", installed }], part => sample.entry(part))[0]
+}
+
+test "a compliant assembly shows the chains that it relies on" {
+  report = check_one(["PUMP-1", "SEAL-2"], ["SEAL-2", "BOLT", "PUMP-3"])
+  expect report.is_compliant()
+  expect report.findings == [
+    :met(Chain { parts: ["PUMP-1", "PUMP-2", "PUMP-3"], position: 2 }),
+    :met(Chain { parts: ["SEAL-2"], position: 0 }),
+  ]
+}
+
+test "an older part doesn't satisfy a directive that names a newer one" {
+  report = check_one(["PUMP-2"], ["PUMP-1"])
+  expect not report.is_compliant() and report.missing_parts() == ["PUMP-2"]
+}
+
+test "a forbidden pair fails an assembly, even if the directive names neither part" {
+  report = check_one(each(["PUMP-1", "SEAL-1"], ["BOLT"], []), ["SEAL-1", "BOLT", "PUMP-3"])
+  expect not report.is_compliant() and report.missing_parts().is_empty()
+  expect report.forbidden_pairs == [ForbiddenPair { first: "PUMP-3", second: "SEAL-1" }]
+}
+
+test "every missing part is named, along with the forbidden pair" {
+  report = check_one(["VALVE", "PUMP-1", "SEAL-2"], ["PUMP-3", "SEAL-1"])
+  expect report.missing_parts() == ["VALVE", "SEAL-2"] and report.forbidden_pairs.size == 1
+}
+
+test "a restriction is about installed parts, and not those that a chain passes through" {
+  sample = Sample([("A", "B"), ("B", "C")], [("A", "X"), ("B", "X")])
+  assemblies = [Assembly { name: "left", installed: ["C", "X"] }]
+  expect check(["A"], assemblies, part => sample.entry(part))[0].is_compliant()
+}
+
+test "each assembly is judged by its own parts" {
+  sample = pump_catalog()
+  assemblies = [
+    Assembly { name: "left", installed: ["PUMP-3"] },
+    Assembly { name: "right", installed: ["PUMP-2", "SEAL-1"] },
+    Assembly { name: "spare", installed: [] },
+  ]
+
+  reports = check(["PUMP-2"], assemblies, part => sample.entry(part))
+  expect reports.map(report => report.assembly) == ["left", "right", "spare"]
+  expect reports.map(report => report.is_compliant()) == [true, true, false]
+}
+
+test "a cycle is reported, even if the required part itself is installed" {
+  sample = Sample([("A", "B"), ("B", "A")])
+  assemblies = [Assembly { name: "left", installed: [each("A", "B")] }]
+  expect check(["A"], assemblies, part => sample.entry(part)) fails Cycle { parts: ["A", "B", "A"] }
+}
+
+expect check_one([], []).is_compliant()
+expect not check_one(["PUMP-1"], [each("pump-1", "PUMP-1 ", "")]).is_compliant()
+expect check(["A"], [], _ => Entry {}).is_empty()
+
+// A catalog that's kept outside the program, and doesn't know every part.
+port Database {
+  entry(part: Str) readonly within 5s -> found(Entry) | unknown
+}
+
+type UnknownPart { part: Text }
+type FakeDatabase { sample: Sample }
+
+FakeDatabase is Database {
+  fn entry(self, part: Str) -> Database.entry {
+    if part == "TYPO" { :unknown } else { :found(@sample.entry(part)) }
+  }
+}
+
+fn from_database(part: Str) -> Entry {
+  :found(entry) = Database.entry(part) else fail UnknownPart { part }
+  entry
+}
+
+test "the lookup's failure is passed on" with Database = FakeDatabase { sample: pump_catalog() } {
+  assemblies = [Assembly { name: "left", installed: ["PUMP-3", "TYPO"] }]
+  expect check(["PUMP-1"], assemblies, from_database) fails UnknownPart { part: "TYPO" }
+  expect check(["TYPO"], [], from_database) fails UnknownPart { part: "TYPO" }
+}
+
+test "a fleet takes no more questions than one assembly"
+    with Database = FakeDatabase { sample: pump_catalog() } {
+  fleet = List.filled(each(1, 50), Assembly { name: "left", installed: ["PUMP-3", "BOLT", "BOLT"] })
+  _ = check(["PUMP-1", "PUMP-2", "PUMP-1"], fleet, from_database)
+  asked = Database.entry.calls.map(call => call.args.part)
+  expect asked == ["PUMP-1", "PUMP-2", "PUMP-3", "PUMP-3", "BOLT"]
+}
