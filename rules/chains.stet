@@ -44,7 +44,7 @@ spec fn is_closed(replacements: Replacements, previous: Map<Text, Size>, count: 
 
 // The search is breadth first, so that each chain is as short as it can be.
 pub fn StandIns.find(replacements: Replacements, required: Str) -> StandIns {
-  proved require replacements.newer.has(required)
+  require replacements.newer.has(required)
   claim result.required == required and identical(result.source, replacements)
 
   var previous = Map<Text, Size>(), at: Size = 0
