@@ -4,6 +4,7 @@
 pub module
 
 must be proved
+must only panic explicitly
 
 import ./rules/catalog { ask }
 import ./rules/directive { Directive, are_complete, are_sound, count_no_part_twice }

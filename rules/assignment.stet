@@ -91,6 +91,9 @@ spec fn Matching.is_valid(self, candidates: [List<Size>]) -> Bool {
 
 // Gives a free part to a requirement, and returns the part that it gives up.
 fn Matching.give(edit self, requirement: Size, part: Size) -> Size? {
+  proved require requirement < @chosen.size, part < @holders.size
+  proved require if @chosen[requirement] is some(held) { held < @holders.size }
+
   given_up = replace(edit @chosen[requirement], part)
   if given_up is some(freed) { @holders[freed] = none }
   @holders[part] = requirement

@@ -65,15 +65,14 @@ pub fn Replacements.read<E>(
 
     // The search is depth first, with a list for its stack since a chain can be of any length.
     var path: List<Visit> = [Visit { part: start, replacements: ask(start, lookup).replaced_by }]
-    var depths = Map<Text, Size>()
-    depths[start] = 0
+    var on_path = Set.of([start])
     while not path.is_empty() {
       invariant is_newest_first(newer), every part in required[..index] { newer.has(part) }
       invariant every part, replacements in newer { was_answer(part, replacements) }
       invariant if path.is_empty() { newer.has(start) } else { path[0].part == start }
-      invariant every part, depth in depths { depth < path.size and path[depth].part == part }
-      invariant every depth, visit in path {
-        depths.get(visit.part) == depth and not newer.has(visit.part)
+      invariant every visit in path { on_path.has(visit.part) and not newer.has(visit.part) }
+      invariant every i in 0..path.size {
+        every j in 0..i { path[i].part != path[j].part }
       }
 
       invariant every visit in path { was_answer(visit.part, visit.replacements) }
@@ -89,15 +88,16 @@ pub fn Replacements.read<E>(
       if visit.replacements.get(visit.done) is some(next) {
         if newer.has(next) {
           path[top].done += 1
-        } else if depths.get(next) is some(depth) {
+        } else if on_path.has(next) {
+          depth = path.find_where(each => each.part == next) else panic("the part is on the path")
           fail Cycle { parts: path[depth..].map(each => each.part) + [next] }
         } else {
-          depths[next] = path.size
+          on_path.add(next)
           path.push(Visit { part: next, replacements: ask(next, lookup).replaced_by })
         }
       } else {
         newer[visit.part] = visit.replacements
-        depths.swap_remove(visit.part)
+        on_path.swap_remove(visit.part)
         path.truncate(top)
       }
     }
