@@ -32,3 +32,22 @@ pub fn Report.is_compliant(self) -> Bool {
 pub fn Report.missing_parts(self) -> List<Text> {
   @findings.filter_map(finding => if finding is :missing(part) { part } else { none })
 }
+
+// The verdict, and then an indented line for each required part and each forbidden pair.
+Report is Shown {
+  fn text(self) -> Text {
+    var text = "{@assembly}: {if @is_compliant() { "compliant" } else { "NOT COMPLIANT" }}"
+    for finding in @findings {
+      match finding {
+        :met(chain) => text.add("\n  met: {chain.parts.join(" -> ")}")
+        :missing(part) => text.add("\n  missing: {part}")
+      }
+    }
+
+    for pair in @forbidden_pairs {
+      text.add("\n  forbidden pair: {pair.first} with {pair.second}")
+    }
+
+    text
+  }
+}
