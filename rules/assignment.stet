@@ -52,7 +52,9 @@ pub fn assign(
     if free is some(part) { _ = matching.give(requirement, part) }
   }
 
+  var stuck = Set<Size>()
   for requirement in 0..candidates.size {
+    invariant stuck.is_empty() or cannot_meet_all(candidates)
     invariant matching.is_valid(candidates) and matching.holders.size == part_count
     invariant every i in 0..requirement {
       if matching.chosen[i] is none {
@@ -61,7 +63,9 @@ pub fn assign(
       }
     }
 
-    if matching.chosen[requirement] is none { matching.make_room(candidates, requirement) }
+    if matching.chosen[requirement] is none {
+      matching.make_room(candidates, requirement, edit stuck)
+    }
   }
 
   matching.chosen
@@ -101,9 +105,14 @@ fn Matching.give(edit self, requirement: Size, part: Size) -> Size? {
 }
 
 // Finds a part for `start`, moving other requirements to other parts if it has to.
-fn Matching.make_room(edit self, candidates: [List<Size>], start: Size) {
+//
+// If there's no way, none of the requirements that it tried can ever make room, so it adds them to
+// `stuck`. Trying them again would take cubic time on an assembly that lacks many fasteners.
+fn Matching.make_room(edit self, candidates: [List<Size>], start: Size, edit stuck: Set<Size>) {
+  proved require stuck.is_empty() or cannot_meet_all(candidates)
   proved require @is_valid(candidates), start < @chosen.size, @chosen[start] is none
   claim @is_valid(candidates) and @keeps_all_of(old self)
+  claim stuck.is_empty() or cannot_meet_all(candidates)
   claim if @chosen[start] is none {
     cannot_meet_all(candidates) and every part in candidates[start] { @holders[part] is not none }
   }
@@ -113,29 +122,31 @@ fn Matching.make_room(edit self, candidates: [List<Size>], start: Size) {
   movers[start] = 0
   while at < movers.size {
     invariant identical(self, old self), @is_search(candidates, movers), movers.key_at(0) == start
-    invariant every i in 0..at { @are_held_by(candidates[movers.key_at(i)], movers) }
+    invariant every i in 0..at { @are_held_by(candidates[movers.key_at(i)], movers, stuck) }
 
     requirement = movers.key_at(at)
     for done, part in candidates[requirement] {
       invariant at < movers.size and movers.key_at(at) == requirement
       invariant identical(self, old self), @is_search(candidates, movers), movers.key_at(0) == start
-      invariant every i in 0..at { @are_held_by(candidates[movers.key_at(i)], movers) }
-      invariant @are_held_by(candidates[requirement][..done], movers)
+      invariant every i in 0..at { @are_held_by(candidates[movers.key_at(i)], movers, stuck) }
+      invariant @are_held_by(candidates[requirement][..done], movers, stuck)
 
       holder = @holders[part] else {
         @move_along(candidates, movers, at, part)
         return
       }
 
-      if not movers.has(holder) { movers[holder] = at }
+      if not stuck.has(holder) and not movers.has(holder) { movers[holder] = at }
     }
 
     at += 1
   }
 
   prove every chosen: List<Size> { not meets_all(candidates, chosen) } by {
-    too_few_parts(self, candidates, movers, chosen)
+    if stuck.is_empty() { too_few_parts(self, candidates, movers, stuck, chosen) }
   }
+
+  stuck.extend(movers.keys())
 }
 
 spec fn Matching.keeps_all_of(self, before: Matching) -> Bool {
@@ -145,9 +156,16 @@ spec fn Matching.keeps_all_of(self, before: Matching) -> Bool {
     and every part, holder in before.holders { holder is none or @holders[part] is not none }
 }
 
-spec fn Matching.are_held_by(self, parts: [Size], movers: Map<Size, Size>) -> Bool {
+spec fn Matching.are_held_by(
+  self,
+  parts: [Size],
+  movers: Map<Size, Size>,
+  stuck: Set<Size>,
+) -> Bool {
   every part in parts {
-    part < @holders.size and @holders[part] is some(holder) and movers.has(holder)
+    part < @holders.size
+      and @holders[part] is some(holder)
+      and (movers.has(holder) or stuck.has(holder))
   }
 }
 
@@ -199,10 +217,15 @@ proof fn too_few_parts(
   matching: Matching,
   candidates: [List<Size>],
   movers: Map<Size, Size>,
+  stuck: Set<Size>,
   chosen: [Size],
 ) {
+  require stuck.is_empty()
   require matching.is_valid(candidates), matching.is_search(candidates, movers)
-  require every i in 0..movers.size { matching.are_held_by(candidates[movers.key_at(i)], movers) }
+  require every i in 0..movers.size {
+    matching.are_held_by(candidates[movers.key_at(i)], movers, stuck)
+  }
+
   claim not meets_all(candidates, chosen)
 
   if meets_all(candidates, chosen) {

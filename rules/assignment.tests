@@ -18,3 +18,24 @@ test "an exact part goes to its own requirement first" {
 }
 
 expect assigned([]).is_empty()
+
+type Candidates = List<List<Part>> where it.size <= 7
+type Part = Size where it < 6
+
+fn most_met(candidates: [List<Size>], taken: [Size]) -> Int {
+  parts = candidates.first() else return 0
+  var best = most_met(candidates[1..], taken)
+  for part in Set.of(parts) {
+    if not taken.has(part) {
+      best = max(best, 1 + most_met(candidates[1..], taken + [part]))
+    }
+  }
+
+  best
+}
+
+test "as many requirements are met as by trying every choice" (drawn: Candidates) {
+  candidates = drawn.map(parts => parts.map(part => Size(part)))
+  chosen = assign(candidates, 6, (requirement, part) => requirement == part)
+  expect chosen.count(choice => choice is not none) == most_met(candidates, [])
+}
