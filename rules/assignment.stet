@@ -54,8 +54,6 @@ pub fn assign(
 
   var stuck = Set<Size>()
   for requirement in 0..candidates.size {
-    invariant stuck.is_empty() or cannot_meet_all(candidates)
-    invariant matching.is_valid(candidates) and matching.holders.size == part_count
     invariant every i in 0..requirement {
       if matching.chosen[i] is none {
         cannot_meet_all(candidates)
@@ -199,10 +197,6 @@ fn Matching.move_along(
     invariant @is_valid(candidates), at < movers.size, @holders.size == old @holders.size
     invariant candidates[movers.key_at(at)].has(part), @holders[part] is none
     invariant every i in 0..=at { @chosen[movers.key_at(i)] == (old @chosen)[movers.key_at(i)] }
-    invariant every i, choice in old @chosen { choice is none or @chosen[i] is not none }
-    invariant every other, holder in old @holders {
-      other == part or holder is none or @holders[other] is not none
-    }
 
     decreases at
 
@@ -230,13 +224,13 @@ proof fn too_few_parts(
 
   if meets_all(candidates, chosen) {
     prove every i in 0..movers.size { candidates[movers.key_at(i)].has(chosen[movers.key_at(i)]) }
-    prove every i in 0..movers.size { movers.position(movers.key_at(i)) == i }
     rivals = range_list(0, movers.size).map(i => rival(matching, movers, chosen, i))
     prove every i in 0..movers.size {
       1 <= rivals[i] < movers.size
         and matching.chosen[movers.key_at(rivals[i])] == chosen[movers.key_at(i)]
     }
 
+    // Each mover has a different rival, yet the first mover is nobody's, so there are too few.
     prove rivals.all_distinct(each => each)
     pigeonhole_in_range(rivals, each => each, 1, movers.size)
   }

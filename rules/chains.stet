@@ -81,6 +81,8 @@ pub fn StandIns.chain_to(self, part: Str) -> List<Text> {
       and parts.size > 0
       and parts[0] == part
       and parts[parts.size - 1] == @previous.key_at(at)
+
+    // The chain is built from its newest part, and turned round at the end.
     invariant every i in 1..parts.size { is_step(@source, parts[i], parts[i - 1]) }
     decreases at
 
@@ -96,8 +98,6 @@ pub fn StandIns.chain_to(self, part: Str) -> List<Text> {
 pub proof fn chain_ends_at_stand_in(stand_ins: StandIns, parts: [Text], to: Str) {
   require is_chain(stand_ins.source, parts, stand_ins.required, to)
   claim stand_ins.has(to)
-
-  prove every i in 0..parts.size { stand_ins.has(parts[i]) }
 }
 
 // A chain never comes back to a part, and the catalog never lists one of its earlier parts as a
