@@ -8,9 +8,8 @@ must only panic explicitly
 
 import ./rules/catalog { ask }
 import ./rules/directive { Directive, are_complete, are_sound, count_no_part_twice }
-import ./rules/mixing { are_forbidden_pairs, forbidden_pairs, read_restrictions, was_restricted }
+import ./rules/mixing { are_forbidden_pairs, forbidden_pairs, read_restrictions }
 import ./rules/replacements { Replacements, was_listed, was_listed_as_cycle }
-import ./rules/mixing as mixing
 import ./rules/report
 
 pub type Entry = catalog.Entry

@@ -13,7 +13,7 @@ pub spec fn ForbiddenPair.is_of(self, a: Str, b: Str) -> Bool {
 pub type Restrictions = Map<Text, List<Text>>
 
 // Says that the lookup gave just these incompatible parts for `part`.
-pub spec fn was_restricted(part: Str, others: [Text]) -> Bool {
+spec fn was_restricted(part: Str, others: [Text]) -> Bool {
   any ask(asked, _) returned entry { asked == part and entry.incompatible_with == others }
 }
 
