@@ -13,6 +13,7 @@
 5. An assembly is compliant only if none of its installed parts form a forbidden pair.
 6. An assembly that meets the directive is never refused.
 7. Checking never changes the catalog.
+8. A check uses one entry for each part, even if the catalog changes while it runs.
 
 ## Other rules
 - A part that the catalog lists as its own replacement is a cycle, and so are two parts that replace each other.

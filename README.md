@@ -41,7 +41,7 @@ demo/main.stet is a longer example, which also handles a cycle. Build it with `s
 `check(required, assemblies, lookup)` returns a `Report` for each assembly, in order.
 
 - **Each required part needs an installed part of its own.** To require two of a part, list it twice. A part meets a requirement for its own number first, and the rest are shared out so that as few as possible are missing.
-- **The lookup** returns a part's `Entry`: the newer parts that it's `replaced_by`, and the parts that it's `incompatible_with`. Either part's entry can forbid a pair, and it counts even if the directive names neither. The lookup may read a file or a database, but the compiler refuses one that writes to them, or changes a variable outside it. However large the fleet, it's asked about each part at most twice.
+- **The lookup** returns a part's `Entry`: the newer parts that it's `replaced_by`, and the parts that it's `incompatible_with`. Either part's entry can forbid a pair, and it counts even if the directive names neither. The lookup may read a file or a database, but the compiler refuses one that writes to them, or changes a variable outside it. However large the fleet, it's asked about each part at most once.
 - **Part numbers are compared exactly,** so `seal-1` isn't `SEAL-1`, and has none of its restrictions. If your catalog lists every valid part, have the lookup fail for an unknown one, in place of returning `Entry {}`.
 - **It fails** with your lookup's own failure, or with a `Cycle` if a required part's replacements lead into one. Then there are no reports.
 

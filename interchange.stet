@@ -36,6 +36,9 @@ pub fn check<E>(
       and every i in 0..result.size { result[i].assembly == assemblies[i].name }
   }
 
+  // No part is asked about twice, so the answers can't contradict each other.
+  claim before ask(part, _) { ask(part, _) never called }
+
   // Each report is exactly right for the replacements and the restrictions that were read.
   claim if succeeds {
     any Replacements.read(_, _) returned replacements {
@@ -46,7 +49,7 @@ pub fn check<E>(
   }
 
   claim if succeeds {
-    any read_restrictions(_, _) returned restrictions {
+    any read_restrictions(_, _, _) returned restrictions {
       every i in 0..assemblies.size {
         are_forbidden_pairs(restrictions, assemblies[i].installed, result[i].forbidden_pairs)
       }
@@ -65,8 +68,9 @@ pub fn check<E>(
     }
   }
 
-  directive = Directive(required, Replacements.read(required, lookup))
-  restrictions = read_restrictions(installed_parts(assemblies), lookup)
+  replacements = Replacements.read(required, lookup)
+  directive = Directive(required, replacements)
+  restrictions = read_restrictions(installed_parts(assemblies), replacements.entries, lookup)
   var reports = List<Report>()
   for done, assembly in assemblies {
     invariant reports.size == done
@@ -124,12 +128,14 @@ spec fn has_every_part(required: [Text], installed: [Text], findings: [Finding])
     }
 }
 
-// The lookup was asked about each installed part, and named none of the others as incompatible.
+// The lookup was asked about each installed part, and none of its answers about one named another
+// as incompatible.
 spec fn mixes_safely(installed: [Text]) -> Bool {
   every i in 0..installed.size {
-    any ask(part, _) returned entry {
-      part == installed[i]
-        and every j in 0..installed.size { j == i or not entry.incompatible_with.has(installed[j]) }
+    ask(installed[i], _) returned _ and every ask(part, _) returned entry {
+      if part == installed[i] {
+        every j in 0..installed.size { j == i or not entry.incompatible_with.has(installed[j]) }
+      }
     }
   }
 }

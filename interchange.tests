@@ -93,5 +93,15 @@ test "a fleet takes no more questions than one assembly"
   fleet = List.filled(each(1, 50), Assembly { name: "left", installed: ["PUMP-3", "BOLT", "BOLT"] })
   _ = check(["PUMP-1", "PUMP-2", "PUMP-1"], fleet, from_database)
   asked = Database.entry.calls.map(call => call.args.part)
-  expect asked == ["PUMP-1", "PUMP-2", "PUMP-3", "PUMP-3", "BOLT"]
+  expect asked == ["PUMP-1", "PUMP-2", "PUMP-3", "BOLT"]
+}
+
+// If A were asked about twice, a verdict could rest on the first answer's replacements and the
+// second one's restrictions, and pass an assembly that neither version of the catalog allows.
+test "a catalog that changes during a check isn't read as a mix of a part's two entries"
+    with Database = FakeDatabase { sample: Sample([]) } {
+  Database.entry.answer_next(:found(Entry { replaced_by: ["B"], incompatible_with: ["B"] }))
+  assemblies = [Assembly { name: "left", installed: ["A", "B"] }]
+  report = check(["A", "A"], assemblies, from_database)[0]
+  expect report.forbidden_pairs == [ForbiddenPair { first: "A", second: "B" }]
 }

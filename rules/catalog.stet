@@ -12,3 +12,8 @@ pub data Entry {
 pub fn ask<E>(part: Str, lookup: readonly fn(Str) -> Entry fails E) -> Entry fails E {
   lookup(part)
 }
+
+// Says that the lookup was asked about `part`, and gave this entry.
+pub spec fn was_answer(part: Str, entry: Entry) -> Bool {
+  any ask(asked, _) returned answer { asked == part and answer == entry }
+}

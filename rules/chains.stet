@@ -4,7 +4,7 @@ import ./replacements { Replacements, rank }
 
 // Says that the catalog lists `newer` as a direct replacement for `older`.
 pub spec fn is_step(replacements: Replacements, older: Str, newer: Str) -> Bool {
-  replacements.newer.has(older) and replacements.newer[older].has(newer)
+  replacements.entries.has(older) and replacements.entries[older].replaced_by.has(newer)
 }
 
 // A part by itself is a chain, of no steps.
@@ -35,16 +35,16 @@ spec fn is_tree(replacements: Replacements, required: Str, previous: Map<Text, S
 // The replacements of the first `count` parts have all been found.
 spec fn is_closed(replacements: Replacements, previous: Map<Text, Size>, count: Int) -> Bool {
   every part, _ in previous {
-    replacements.newer.has(part)
+    replacements.entries.has(part)
       and if (previous.position(part) else 0) < count {
-        every newer in replacements.newer[part] { previous.has(newer) }
+        every newer in replacements.entries[part].replaced_by { previous.has(newer) }
       }
   }
 }
 
 // The search is breadth first, so that each chain is as short as it can be.
 pub fn StandIns.find(replacements: Replacements, required: Str) -> StandIns {
-  require replacements.newer.has(required)
+  require replacements.entries.has(required)
   claim result.required == required and identical(result.source, replacements)
 
   var previous = Map<Text, Size>(), at: Size = 0
@@ -53,10 +53,10 @@ pub fn StandIns.find(replacements: Replacements, required: Str) -> StandIns {
     invariant is_tree(replacements, required, previous), is_closed(replacements, previous, at)
 
     older = copy previous.key_at(at)
-    for done, newer in replacements.newer[older] {
+    for done, newer in replacements.entries[older].replaced_by {
       invariant at < previous.size and previous.key_at(at) == older
       invariant is_tree(replacements, required, previous), is_closed(replacements, previous, at)
-      invariant every i in 0..done { previous.has(replacements.newer[older][i]) }
+      invariant every i in 0..done { previous.has(replacements.entries[older].replaced_by[i]) }
 
       if not previous.has(newer) { previous[newer] = at }
     }
@@ -116,7 +116,7 @@ pub proof fn chain_moves_forward(replacements: Replacements, parts: [Text], from
 
   prove every later in 0..parts.size {
     every earlier in 0..later {
-      rank(replacements.newer, parts[later]) < rank(replacements.newer, parts[earlier])
+      rank(replacements.entries, parts[later]) < rank(replacements.entries, parts[earlier])
     }
   }
 }

@@ -19,7 +19,7 @@ pub type Directive {
   }
 
 pub fn Directive.new(required: [Text], replacements: Replacements) -> Directive {
-  proved require every part in required { replacements.newer.has(part) }
+  proved require every part in required { replacements.entries.has(part) }
   claim result.required == required and identical(result.source, replacements)
 
   var stand_ins = Map<Text, StandIns>()

@@ -13,21 +13,50 @@ pub spec fn ForbiddenPair.is_of(self, a: Str, b: Str) -> Bool {
 pub type Restrictions = Map<Text, List<Text>>
 
 // Says that the lookup gave just these incompatible parts for `part`.
-spec fn was_restricted(part: Str, others: [Text]) -> Bool {
+pub spec fn was_restricted(part: Str, others: [Text]) -> Bool {
   any ask(asked, _) returned entry { asked == part and entry.incompatible_with == others }
 }
 
-// Reads the restrictions of each part, asking about it once.
+// Reads the restrictions of each part. It only asks about those whose entries aren't `known`, since
+// a live catalog might give a second answer that disagrees with the first.
 pub fn read_restrictions<E>(
   parts: Set<Text>,
+  known: Map<Text, Entry>,
   lookup: readonly fn(Str) -> Entry fails E,
 ) -> Restrictions fails E {
   claim if succeeds {
-    every part in parts { result.has(part) and was_restricted(part, result[part]) }
+    every part in parts {
+      result.has(part)
+        and if known.get(part) is some(entry) {
+          result[part] == entry.incompatible_with
+        } else {
+          was_restricted(part, result[part])
+        }
+    }
+  }
+
+  claim before ask(part, _) { ask(part, _) never called and not known.has(part) }
+  claim if succeeds {
+    every ask(part, _) returned entry {
+      not known.has(part) and result.get(part) == entry.incompatible_with
+    }
   }
 
   var restrictions = Restrictions()
-  for part in parts { restrictions[part] = ask(part, lookup).incompatible_with }
+  for part in parts {
+    invariant every ask(asked, _) returned entry {
+      not known.has(asked)
+        and not _rest.has(asked)
+        and restrictions.get(asked) == entry.incompatible_with
+    }
+
+    restrictions[part] = if known.get(part) is some(entry) {
+      entry.incompatible_with
+    } else {
+      ask(part, lookup).incompatible_with
+    }
+  }
+
   restrictions
 }
 

@@ -2,7 +2,7 @@ import ./samples { Sample }
 
 fn pairs(installed: [Text], restrictions: [(Str, Str)]) -> List<Text> {
   sample = Sample([], restrictions)
-  found = read_restrictions(Set.of(installed), part => sample.entry(part))
+  found = read_restrictions(Set.of(installed), Map(), part => sample.entry(part))
   forbidden_pairs(found, installed).map(pair => "{pair.first}+{pair.second}")
 }
 

@@ -1,6 +1,6 @@
 // Reads the replacements that a directive's parts lead to, and reports a cycle among them.
 
-import ./catalog { Entry, ask }
+import ./catalog { Entry, ask, was_answer }
 
 // Each part is replaced by the next, and the last is the first one again.
 pub data Cycle { parts: List<Text> }
@@ -9,30 +9,27 @@ Cycle is Shown {
   fn text(self) -> Text { "the catalog has a cycle: {@parts.join(" -> ")}" }
 }
 
-// Some parts, each with the parts that directly replace it.
-pub type Replacements { pub readonly newer: Map<Text, List<Text>> }
-  claim is_newest_first(@newer)
+// The entries of some parts, and of all the parts that replace them.
+pub type Replacements { pub readonly entries: Map<Text, Entry> }
+  claim is_newest_first(@entries)
 
 // A part's replacements are all in the map, and come before it. So no chain of them can loop.
-pub spec fn is_newest_first(newer: Map<Text, List<Text>>) -> Bool {
-  every part, replacements in newer {
-    every other in replacements { newer.has(other) and rank(newer, other) < rank(newer, part) }
+pub spec fn is_newest_first(entries: Map<Text, Entry>) -> Bool {
+  every part, entry in entries {
+    every newer in entry.replaced_by {
+      entries.has(newer) and rank(entries, newer) < rank(entries, part)
+    }
   }
 }
 
-pub spec fn rank(newer: Map<Text, List<Text>>, part: Str) -> Int { newer.position(part) else -1 }
+pub spec fn rank(entries: Map<Text, Entry>, part: Str) -> Int { entries.position(part) else -1 }
 
 // A part on the path of the search. The first `done` of its replacements have been read.
-type Visit { part: Text, replacements: List<Text>, done: Size = 0 }
+type Visit { part: Text, entry: Entry, done: Size = 0 }
 
 // Says that the lookup was asked about `older`, and answered that `newer` replaces it.
 pub spec fn was_listed(older: Str, newer: Str) -> Bool {
   any ask(part, _) returned entry { part == older and entry.replaced_by.has(newer) }
-}
-
-// Says that the lookup gave just these replacements for `older`.
-pub spec fn was_answer(older: Str, replacements: [Text]) -> Bool {
-  any ask(part, _) returned entry { part == older and entry.replaced_by == replacements }
 }
 
 pub spec fn was_listed_as_cycle(parts: [Text]) -> Bool {
@@ -47,61 +44,84 @@ pub fn Replacements.read<E>(
   lookup: readonly fn(Str) -> Entry fails E,
 ) -> Replacements fails Cycle | E {
   claim if succeeds {
-    every part in required { result.newer.has(part) }
+    every part in required { result.entries.has(part) }
   }
 
   claim if succeeds {
-    every part, replacements in result.newer { was_answer(part, replacements) }
+    every part, entry in result.entries { was_answer(part, entry) }
   }
 
   claim if fails Cycle { parts } { was_listed_as_cycle(parts) }
+  claim before ask(part, _) { ask(part, _) never called }
+  claim if succeeds {
+    every part: Text { ask(part, _) never called or result.entries.has(part) }
+  }
 
-  var newer = Map<Text, List<Text>>()
+  claim if succeeds {
+    every ask(part, _) returned entry { result.entries.get(part) == entry }
+  }
+
+  var entries = Map<Text, Entry>()
   for index, start in required {
-    invariant is_newest_first(newer), every part in required[..index] { newer.has(part) }
-    invariant every part, replacements in newer { was_answer(part, replacements) }
+    invariant is_newest_first(entries), every part in required[..index] { entries.has(part) }
+    invariant every part, entry in entries { was_answer(part, entry) }
+    invariant every part: Text { ask(part, _) never called or entries.has(part) }
+    invariant every ask(part, _) returned entry { entries.get(part) == entry }
 
-    if newer.has(start) { continue }
+    if entries.has(start) { continue }
 
     // The search is depth first, with a list for its stack since a chain can be of any length.
-    var path: List<Visit> = [Visit { part: start, replacements: ask(start, lookup).replaced_by }]
+    var path: List<Visit> = [Visit { part: start, entry: ask(start, lookup) }]
     var on_path = Set.of([start])
     while not path.is_empty() {
-      invariant is_newest_first(newer), every part in required[..index] { newer.has(part) }
-      invariant every part, replacements in newer { was_answer(part, replacements) }
-      invariant if path.is_empty() { newer.has(start) } else { path[0].part == start }
-      invariant every visit in path { on_path.has(visit.part) and not newer.has(visit.part) }
+      invariant is_newest_first(entries), every part in required[..index] { entries.has(part) }
+      invariant every part, entry in entries { was_answer(part, entry) }
+      invariant every part: Text {
+        ask(part, _) never called or entries.has(part) or on_path.has(part)
+      }
+
+      invariant every ask(part, _) returned entry {
+        entries.get(part) == entry
+          or any visit in path { visit.part == part and visit.entry == entry }
+      }
+
+      invariant if path.is_empty() { entries.has(start) } else { path[0].part == start }
+      invariant every visit in path { on_path.has(visit.part) and not entries.has(visit.part) }
+      invariant every part in on_path {
+        any visit in path { visit.part == part }
+      }
+
       invariant every i in 0..path.size {
         every j in 0..i { path[i].part != path[j].part }
       }
 
-      invariant every visit in path { was_answer(visit.part, visit.replacements) }
+      invariant every visit in path { was_answer(visit.part, visit.entry) }
       invariant every visit in path {
-        visit.done <= visit.replacements.size
-          and every i in 0..visit.done { newer.has(visit.replacements[i]) }
+        visit.done <= visit.entry.replaced_by.size
+          and every i in 0..visit.done { entries.has(visit.entry.replaced_by[i]) }
       }
 
       invariant every i in 1..path.size { was_listed(path[i - 1].part, path[i].part) }
 
       top = path.size - 1
       visit = path[top]
-      if visit.replacements.get(visit.done) is some(next) {
-        if newer.has(next) {
+      if visit.entry.replaced_by.get(visit.done) is some(next) {
+        if entries.has(next) {
           path[top].done += 1
         } else if on_path.has(next) {
           depth = path.find_where(each => each.part == next) else panic("the part is on the path")
           fail Cycle { parts: path[depth..].map(each => each.part) + [next] }
         } else {
           on_path.add(next)
-          path.push(Visit { part: next, replacements: ask(next, lookup).replaced_by })
+          path.push(Visit { part: next, entry: ask(next, lookup) })
         }
       } else {
-        newer[visit.part] = visit.replacements
+        entries[visit.part] = visit.entry
         on_path.swap_remove(visit.part)
         path.truncate(top)
       }
     }
   }
 
-  Replacements { newer }
+  Replacements { entries }
 }

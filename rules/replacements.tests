@@ -7,12 +7,12 @@ fn read(required: [Text], replacements: [(Str, Str)]) -> Replacements {
 
 test "only the required parts and their replacements are read" {
   found = read(["B"], [("A", "B"), ("B", "C"), ("C", "D"), ("X", "D")])
-  expect found.newer.keys().sorted() == ["B", "C", "D"]
+  expect found.entries.keys().sorted() == ["B", "C", "D"]
 }
 
 test "two routes to one part aren't a cycle" {
   found = read(["A"], [("A", "B"), ("A", "C"), ("B", "D"), ("C", "D")])
-  expect found.newer.size == 4
+  expect found.entries.size == 4
 }
 
 test "a cycle is reported without the parts that lead to it" {
@@ -22,5 +22,5 @@ test "a cycle is reported without the parts that lead to it" {
 
 expect read(["A"], [("A", "A")]) fails Cycle { parts: ["A", "A"] }
 expect read(["A"], [("A", "B"), ("B", "A")]) fails Cycle { parts: ["A", "B", "A"] }
-expect read(["C"], [("A", "B"), ("B", "A"), ("B", "C")]).newer.keys() == ["C"]
+expect read(["C"], [("A", "B"), ("B", "A"), ("B", "C")]).entries.keys() == ["C"]
 expect "{Cycle { parts: ["A", "B", "A"] }}" == "the catalog has a cycle: A -> B -> A"
