@@ -5,6 +5,7 @@ pub module
 
 must be proved
 must only panic explicitly
+must terminate
 
 import ./rules/catalog { ask }
 import ./rules/directive { Directive, are_complete, are_sound, count_no_part_twice }

@@ -19,7 +19,9 @@ pub spec fn cannot_meet_all(candidates: [List<Size>]) -> Bool {
 
 // Returns the part for each requirement, or none for as few of them as possible. A requirement that
 // can have an exact part gets it before any other requirement can.
-pub fn assign(
+//
+// It's inline so that the indexes in a caller's `is_exact` are proved in the projects that add us.
+pub inline fn assign(
   candidates: [List<Size>],
   part_count: Size,
   is_exact: fn(Size, Size) -> Bool,
@@ -116,12 +118,14 @@ fn Matching.make_room(edit self, candidates: [List<Size>], start: Size, edit stu
   }
 
   // The requirements that might move, each with the position here of one that wants its part.
-  var movers = Map<Size, Size>(), at: Size = 0
+  var movers = Map<Size, Size>()
   movers[start] = 0
-  while at < movers.size {
+  for at in 0..candidates.size {
+    invariant at <= movers.size
     invariant identical(self, old self), @is_search(candidates, movers), movers.key_at(0) == start
     invariant every i in 0..at { @are_held_by(candidates[movers.key_at(i)], movers, stuck) }
 
+    if at == movers.size { break }
     requirement = movers.key_at(at)
     for done, part in candidates[requirement] {
       invariant at < movers.size and movers.key_at(at) == requirement
@@ -136,10 +140,10 @@ fn Matching.make_room(edit self, candidates: [List<Size>], start: Size, edit stu
 
       if not stuck.has(holder) and not movers.has(holder) { movers[holder] = at }
     }
-
-    at += 1
   }
 
+  // Each mover is a different requirement, so the loop didn't stop before the last of them.
+  proof pigeonhole_in_range(movers.keys(), mover => mover, 0, candidates.size)
   prove every chosen: List<Size> { not meets_all(candidates, chosen) } by {
     if stuck.is_empty() { too_few_parts(self, candidates, movers, stuck, chosen) }
   }
@@ -193,12 +197,13 @@ fn Matching.move_along(
   claim @is_valid(candidates) and @keeps_all_of(old self) and @chosen[movers.key_at(0)] is not none
 
   var at = last, part = free
-  loop {
+
+  // Each move goes to an earlier mover, and the first has no part to give up, which ends the loop.
+  for moves in 0..last + 1 {
+    invariant at <= last - moves
     invariant @is_valid(candidates), at < movers.size, @holders.size == old @holders.size
     invariant candidates[movers.key_at(at)].has(part), @holders[part] is none
     invariant every i in 0..=at { @chosen[movers.key_at(i)] == (old @chosen)[movers.key_at(i)] }
-
-    decreases at
 
     prove every i in 0..=at { movers.position(movers.key_at(i)) == i }
     part = @give(movers.key_at(at), part) else return

@@ -47,11 +47,13 @@ pub fn StandIns.find(replacements: Replacements, required: Str) -> StandIns {
   require replacements.entries.has(required)
   claim result.required == required and identical(result.source, replacements)
 
-  var previous = Map<Text, Size>(), at: Size = 0
+  var previous = Map<Text, Size>()
   previous[required] = 0
-  while at < previous.size {
+  for at in 0..replacements.entries.size {
+    invariant at <= previous.size
     invariant is_tree(replacements, required, previous), is_closed(replacements, previous, at)
 
+    if at == previous.size { break }
     older = copy previous.key_at(at)
     for done, newer in replacements.entries[older].replaced_by {
       invariant at < previous.size and previous.key_at(at) == older
@@ -60,10 +62,10 @@ pub fn StandIns.find(replacements: Replacements, required: Str) -> StandIns {
 
       if not previous.has(newer) { previous[newer] = at }
     }
-
-    at += 1
   }
 
+  // Each stand-in has an entry, so the loop didn't stop before the last of them.
+  proof pigeonhole(previous.keys(), part => part, replacements.entries.keys())
   StandIns { required, source: proof_only(replacements), previous }
 }
 
@@ -74,9 +76,12 @@ pub fn StandIns.chain_to(self, part: Str) -> List<Text> {
   require @has(part)
   claim is_chain(@source, result, @required, part)
 
-  var at = @previous.position(part) else panic("the part is a stand-in")
-  var parts: List<Text> = [part]
-  while at > 0 {
+  last = @previous.position(part) else never
+  var at = last, parts: List<Text> = [part]
+
+  // Each step goes to an earlier position, so no chain is longer than this.
+  for steps in 0..last {
+    invariant at <= last - steps
     invariant at < @previous.size
       and parts.size > 0
       and parts[0] == part
@@ -84,8 +89,8 @@ pub fn StandIns.chain_to(self, part: Str) -> List<Text> {
 
     // The chain is built from its newest part, and turned round at the end.
     invariant every i in 1..parts.size { is_step(@source, parts[i], parts[i - 1]) }
-    decreases at
 
+    if at == 0 { break }
     at = @previous.value_at(at)
     parts.push(@previous.key_at(at))
   }

@@ -27,6 +27,10 @@ pub spec fn rank(entries: Map<Text, Entry>, part: Str) -> Int { entries.position
 // A part on the path of the search. The first `done` of its replacements have been read.
 type Visit { part: Text, entry: Entry, done: Size = 0 }
 
+spec fn replacements_left(path: [Visit]) -> Int {
+  if path.last() is some(visit) { visit.entry.replaced_by.size - visit.done } else { 0 }
+}
+
 // Says that the lookup was asked about `older`, and answered that `newer` replaces it.
 pub spec fn was_listed(older: Str, newer: Str) -> Bool {
   any ask(part, _) returned entry { part == older and entry.replaced_by.has(newer) }
@@ -103,14 +107,17 @@ pub fn Replacements.read<E>(
 
       invariant every i in 1..path.size { was_listed(path[i - 1].part, path[i].part) }
 
+      // Each pass reads a new part, finishes one, or moves on to its next replacement. So only a
+      // catalog that has no end of new parts could keep this going until memory runs out.
+      decreases (Int.max_value() - entries.size - on_path.size, path.size, replacements_left(path))
+
       top = path.size - 1
       visit = path[top]
       if visit.entry.replaced_by.get(visit.done) is some(next) {
         if entries.has(next) {
           path[top].done += 1
         } else if on_path.has(next) {
-          depth = path.find_where(each => each.part == next) else panic("the part is on the path")
-          fail Cycle { parts: path[depth..].map(each => each.part) + [next] }
+          fail cycle_back_to(path, next)
         } else {
           on_path.add(next)
           path.push(Visit { part: next, entry: ask(next, lookup) })
@@ -124,4 +131,12 @@ pub fn Replacements.read<E>(
   }
 
   Replacements { entries }
+}
+
+// Returns the cycle that's closed when the last part on the path is replaced by an earlier one.
+fn cycle_back_to(path: [Visit], part: Str) -> Cycle {
+  proved require any visit in path { visit.part == part }
+
+  depth = path.find_where(visit => visit.part == part) else never
+  Cycle { parts: path[depth..].map(visit => visit.part) + [part] }
 }
