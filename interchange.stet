@@ -10,7 +10,7 @@ must terminate
 import ./rules/catalog { ask }
 import ./rules/directive { Directive, are_complete, are_sound, count_no_part_twice }
 import ./rules/mixing { are_forbidden_pairs, forbidden_pairs, read_restrictions }
-import ./rules/replacements { Replacements, was_listed, was_listed_as_cycle }
+import ./rules/replacements { Replacements, was_listed, was_listed_as_cycle, was_named }
 import ./rules/report
 
 pub type Entry = catalog.Entry
@@ -37,8 +37,12 @@ pub fn check<E>(
       and every i in 0..result.size { result[i].assembly == assemblies[i].name }
   }
 
-  // No part is asked about twice, so the answers can't contradict each other.
+  // No part is asked about twice, so the answers can't contradict each other, and no cycle is
+  // followed. No part is made up either, so the questions run out when the catalog's parts do.
   claim before ask(part, _) { ask(part, _) never called }
+  claim before ask(part, _) {
+    was_named(required, part) or any assembly in assemblies { assembly.installed.has(part) }
+  }
 
   // Each report is exactly right for the replacements and the restrictions that were read.
   claim if succeeds {
@@ -57,7 +61,7 @@ pub fn check<E>(
     }
   }
 
-  claim if fails Cycle { parts } { was_listed_as_cycle(parts) }
+  claim if fails Cycle { parts } { was_listed_as_cycle(required, parts) }
 
   // The harm to rule out is an unsafe assembly that passes. This goes by the lookup's own answers.
   claim if succeeds {
@@ -97,6 +101,10 @@ pub fn check<E>(
 fn installed_parts(assemblies: [Assembly]) -> Set<Text> {
   claim every assembly in assemblies {
     every part in assembly.installed { result.has(part) }
+  }
+
+  claim every part in result {
+    any assembly in assemblies { assembly.installed.has(part) }
   }
 
   var parts = Set<Text>()

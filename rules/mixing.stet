@@ -35,7 +35,10 @@ pub fn read_restrictions<E>(
     }
   }
 
-  claim before ask(part, _) { ask(part, _) never called and not known.has(part) }
+  claim before ask(part, _) {
+    ask(part, _) never called and parts.has(part) and not known.has(part)
+  }
+
   claim if succeeds {
     every ask(part, _) returned entry {
       not known.has(part) and result.get(part) == entry.incompatible_with

@@ -36,10 +36,27 @@ pub spec fn was_listed(older: Str, newer: Str) -> Bool {
   any ask(part, _) returned entry { part == older and entry.replaced_by.has(newer) }
 }
 
-pub spec fn was_listed_as_cycle(parts: [Text]) -> Bool {
+spec fn was_listed_as_route(parts: [Text]) -> Bool {
+  parts.size > 0 and every i in 1..parts.size { was_listed(parts[i - 1], parts[i]) }
+}
+
+// Says that the lookup's answers lead round these parts, and to them from a required part.
+pub spec fn was_listed_as_cycle(required: [Text], parts: [Text]) -> Bool {
   parts.size >= 2
     and parts[0] == parts[parts.size - 1]
-    and every i in 1..parts.size { was_listed(parts[i - 1], parts[i]) }
+    and was_listed_as_route(parts)
+    and was_reached(required, parts[0])
+}
+
+spec fn was_reached(required: [Text], part: Str) -> Bool {
+  any route: List<Text> {
+    was_listed_as_route(route) and required.has(route[0]) and route.has(part)
+  }
+}
+
+// Says that a part is required, or that the lookup named it as a replacement.
+pub spec fn was_named(required: [Text], part: Str) -> Bool {
+  required.has(part) or any ask(_, _) returned entry { entry.replaced_by.has(part) }
 }
 
 // Reads the required parts and all that they lead to, asking about each part once.
@@ -55,8 +72,8 @@ pub fn Replacements.read<E>(
     every part, entry in result.entries { was_answer(part, entry) }
   }
 
-  claim if fails Cycle { parts } { was_listed_as_cycle(parts) }
-  claim before ask(part, _) { ask(part, _) never called }
+  claim if fails Cycle { parts } { was_listed_as_cycle(required, parts) }
+  claim before ask(part, _) { ask(part, _) never called and was_named(required, part) }
   claim if succeeds {
     every part: Text { ask(part, _) never called or result.entries.has(part) }
   }
@@ -117,6 +134,9 @@ pub fn Replacements.read<E>(
         if entries.has(next) {
           path[top].done += 1
         } else if on_path.has(next) {
+          spec route = path.map(each => each.part)
+          prove was_listed_as_route(route) and required.has(route[0]) and route.has(next)
+          prove was_reached(required, next)
           fail cycle_back_to(path, next)
         } else {
           on_path.add(next)
@@ -136,6 +156,7 @@ pub fn Replacements.read<E>(
 // Returns the cycle that's closed when the last part on the path is replaced by an earlier one.
 fn cycle_back_to(path: [Visit], part: Str) -> Cycle {
   proved require any visit in path { visit.part == part }
+  claim result.parts.size >= 2 and result.parts[0] == part
 
   depth = path.find_where(visit => visit.part == part) else never
   Cycle { parts: path[depth..].map(visit => visit.part) + [part] }
