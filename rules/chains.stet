@@ -15,14 +15,24 @@ pub spec fn is_chain(replacements: Replacements, parts: [Text], from: Str, to: S
     and every i in 1..parts.size { is_step(replacements, parts[i - 1], parts[i]) }
 }
 
+// Says that no chain between these two parts has fewer steps.
+pub spec fn is_shortest(replacements: Replacements, parts: [Text], from: Str, to: Str) -> Bool {
+  every other: List<Text> {
+    if is_chain(replacements, other, from, to) { parts.size <= other.size }
+  }
+}
+
 // A required part and every part that may stand in for it, nearest first. Each has the position of
 // the part that it was found to replace. The required part is first, and has its own position.
 pub type StandIns {
   pub readonly required: Text,
   pub readonly source: ProofOnly<Replacements>,
   previous: Map<Text, Size>,
+  // For each of those parts, the number of steps in its chain.
+  depths: ProofOnly<List<Int>>,
 }
   claim is_tree(@source, @required, @previous), is_closed(@source, @previous, @previous.size)
+  claim are_depths(@previous, @depths), has_no_shortcut(@source, @previous, @depths, @previous.size)
 
 // Every part but the first replaces an earlier one.
 spec fn is_tree(replacements: Replacements, required: Str, previous: Map<Text, Size>) -> Bool {
@@ -42,6 +52,41 @@ spec fn is_closed(replacements: Replacements, previous: Map<Text, Size>, count: 
   }
 }
 
+spec fn are_depths(previous: Map<Text, Size>, depths: [Int]) -> Bool {
+  depths.size == previous.size and every i, depth in depths {
+    if i == 0 {
+      depth == 0
+    } else {
+      previous.value_at(i) < i and depth == depths[previous.value_at(i)] + 1
+    }
+  }
+}
+
+// A replacement for one of the first `count` parts is at most one step deeper than that part.
+spec fn has_no_shortcut(
+  replacements: Replacements,
+  previous: Map<Text, Size>,
+  depths: [Int],
+  count: Int,
+) -> Bool {
+  depths.size == previous.size and every i in 0..previous.size {
+    every j in 0..previous.size {
+      if i < count and is_step(replacements, previous.key_at(i), previous.key_at(j)) {
+        depths[j] <= depths[i] + 1
+      }
+    }
+  }
+}
+
+// The parts are in order of depth, and none is more than a step deeper than those from `at` on.
+spec fn is_breadth_first(depths: [Int], at: Int) -> Bool {
+  every j in 0..depths.size {
+    0 <= depths[j] <= j and every i in 0..j {
+      depths[i] <= depths[j] and (i < at or depths[j] <= depths[i] + 1)
+    }
+  }
+}
+
 // The search is breadth first, so that each chain is as short as it can be.
 pub fn StandIns.find(replacements: Replacements, required: Str) -> StandIns {
   require replacements.entries.has(required)
@@ -49,24 +94,32 @@ pub fn StandIns.find(replacements: Replacements, required: Str) -> StandIns {
 
   var previous = Map<Text, Size>()
   previous[required] = 0
+  spec var depths: List<Int> = [0]
   for at in 0..replacements.entries.size {
     invariant at <= previous.size
     invariant is_tree(replacements, required, previous), is_closed(replacements, previous, at)
+    invariant are_depths(previous, depths), is_breadth_first(depths, at)
+    invariant has_no_shortcut(replacements, previous, depths, at)
 
     if at == previous.size { break }
     older = copy previous.key_at(at)
     for done, newer in replacements.entries[older].replaced_by {
       invariant at < previous.size and previous.key_at(at) == older
       invariant is_tree(replacements, required, previous), is_closed(replacements, previous, at)
+      invariant are_depths(previous, depths), is_breadth_first(depths, at)
+      invariant has_no_shortcut(replacements, previous, depths, at)
       invariant every i in 0..done { previous.has(replacements.entries[older].replaced_by[i]) }
 
-      if not previous.has(newer) { previous[newer] = at }
+      if not previous.has(newer) {
+        previous[newer] = at
+        spec depths = depths + [depths[at] + 1]
+      }
     }
   }
 
   // Each stand-in has an entry, so the loop didn't stop before the last of them.
   proof pigeonhole(previous.keys(), part => part, replacements.entries.keys())
-  StandIns { required, source: proof_only(replacements), previous }
+  StandIns { required, source: proof_only(replacements), previous, depths: proof_only(depths) }
 }
 
 pub fn StandIns.has(self, part: Str) -> Bool { @previous.has(part) }
@@ -74,14 +127,14 @@ pub fn StandIns.has(self, part: Str) -> Bool { @previous.has(part) }
 // Returns the chain from the required part to one of its stand-ins, oldest first.
 pub fn StandIns.chain_to(self, part: Str) -> List<Text> {
   require @has(part)
-  claim is_chain(@source, result, @required, part)
+  claim is_chain(@source, result, @required, part), is_shortest(@source, result, @required, part)
 
   last = @previous.position(part) else never
   var at = last, parts: List<Text> = [part]
 
   // Each step goes to an earlier position, so no chain is longer than this.
   for steps in 0..last {
-    invariant at <= last - steps
+    invariant at <= last - steps, parts.size + @depths[at] == @depths[last] + 1
     invariant at < @previous.size
       and parts.size > 0
       and parts[0] == part
@@ -95,6 +148,12 @@ pub fn StandIns.chain_to(self, part: Str) -> List<Text> {
     parts.push(@previous.key_at(at))
   }
 
+  prove every other: List<Text> {
+    if is_chain(@source, other, @required, part) { parts.size <= other.size }
+  } by {
+    chain_is_no_shorter(self, other, part)
+  }
+
   parts.reverse()
   parts
 }
@@ -103,6 +162,18 @@ pub fn StandIns.chain_to(self, part: Str) -> List<Text> {
 pub proof fn chain_ends_at_stand_in(stand_ins: StandIns, parts: [Text], to: Str) {
   require is_chain(stand_ins.source, parts, stand_ins.required, to)
   claim stand_ins.has(to)
+}
+
+// Any chain to a part has at least as many steps as the one that was found.
+proof fn chain_is_no_shorter(stand_ins: StandIns, parts: [Text], to: Str) {
+  require is_chain(stand_ins.source, parts, stand_ins.required, to)
+  claim stand_ins.previous.position(to) is some(at) and stand_ins.depths[at] < parts.size
+  decreases parts.size
+
+  chain_ends_at_stand_in(stand_ins, parts, to)
+  if parts.size > 1 {
+    chain_is_no_shorter(stand_ins, parts[..parts.size - 1], parts[parts.size - 2])
+  }
 }
 
 // A chain never comes back to a part, and the catalog never lists one of its earlier parts as a

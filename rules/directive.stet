@@ -2,7 +2,7 @@
 
 import ./assignment { assign, cannot_meet_all, meets_all }
 import ./chains {
-  StandIns, chain_ends_at_stand_in, chain_moves_forward, is_chain, only_moves_forward,
+  StandIns, chain_ends_at_stand_in, chain_moves_forward, is_chain, is_shortest, only_moves_forward,
 }
 import ./replacements { Replacements }
 import ./report { Chain, Finding }
@@ -50,7 +50,8 @@ pub spec fn satisfy(
     }
 }
 
-// Says that each finding is about its own required part, and that each chain holds.
+// Says that each finding is about its own required part, and that each chain holds, and is as
+// short as any other to the same part.
 pub spec fn are_sound(
   replacements: Replacements,
   required: [Text],
@@ -61,6 +62,7 @@ pub spec fn are_sound(
     match finding {
       :met(chain) => meets(replacements, required[i], installed, chain)
         and only_moves_forward(replacements, chain.parts)
+        and is_shortest(replacements, chain.parts, required[i], installed[chain.position])
       :missing(part) => part == required[i]
     }
   }
