@@ -8,7 +8,7 @@ must only panic explicitly
 must terminate
 
 import ./rules/catalog { ask }
-import ./rules/directive { Directive, are_complete, are_sound, count_no_part_twice }
+import ./rules/directive { Directive, are_complete, are_sound, count_no_part_twice, miss_fewest }
 import ./rules/mixing { are_forbidden_pairs, forbidden_pairs, read_restrictions }
 import ./rules/replacements { Replacements, was_listed, was_listed_as_cycle, was_named }
 import ./rules/report
@@ -121,6 +121,7 @@ spec fn has_right_findings(
   are_sound(replacements, required, installed, report.findings)
     and count_no_part_twice(report.findings)
     and are_complete(replacements, required, installed, report.findings)
+    and miss_fewest(replacements, required, installed, report.findings)
 }
 
 // Each required part leads to an installed part of its own, by steps that the lookup listed.

@@ -4,17 +4,23 @@
 // requirement, the installed parts that could meet it. Taking the first free one isn't enough,
 // since it may be the only one that meets a later requirement. So this finds a maximum matching.
 
-// Says that `chosen` meets every requirement, each with a different one of its candidates.
-pub spec fn meets_all(candidates: [List<Size>], chosen: [Size]) -> Bool {
+// Says that `chosen` gives each requirement one of its candidates or none, and uses no part twice.
+pub spec fn is_choice(candidates: [List<Size>], chosen: [Size?]) -> Bool {
   chosen.size == candidates.size
-    and (every i in 0..chosen.size { candidates[i].has(chosen[i]) })
+    and (every i, choice in chosen {
+      if choice is some(part) { candidates[i].has(part) }
+    })
     and every i in 0..chosen.size {
-      every j in 0..i { chosen[i] != chosen[j] }
+      every j in 0..i { chosen[i] is none or chosen[i] != chosen[j] }
     }
 }
 
-pub spec fn cannot_meet_all(candidates: [List<Size>]) -> Bool {
-  every chosen: List<Size> { not meets_all(candidates, chosen) }
+pub spec fn met_count(chosen: [Size?]) -> Int { chosen.count(choice => choice is not none) }
+
+pub spec fn meets_most(candidates: [List<Size>], chosen: [Size?]) -> Bool {
+  every other: List<Size?> {
+    if is_choice(candidates, other) { met_count(other) <= met_count(chosen) }
+  }
 }
 
 // Returns the part for each requirement, or none for as few of them as possible. A requirement that
@@ -27,18 +33,10 @@ pub inline fn assign(
   is_exact: fn(Size, Size) -> Bool,
 ) -> List<Size?> {
   proved require are_in_range(candidates, part_count)
-  claim result.size == candidates.size
-  claim every i, choice in result {
-    if choice is some(part) { candidates[i].has(part) }
-  }
-
-  claim every i in 0..result.size {
-    every j in 0..i { result[i] is none or result[i] != result[j] }
-  }
-
+  claim is_choice(candidates, result), meets_most(candidates, result)
   claim every i, choice in result {
     if choice is none {
-      cannot_meet_all(candidates) and every part in candidates[i] { result.has(some(part)) }
+      every part in candidates[i] { result.has(some(part)) }
     }
   }
 
@@ -56,16 +54,18 @@ pub inline fn assign(
 
   var stuck = Set<Size>()
   for requirement in 0..candidates.size {
-    invariant every i in 0..requirement {
-      if matching.chosen[i] is none {
-        cannot_meet_all(candidates)
-          and every part in candidates[i] { matching.holders[part] is not none }
-      }
-    }
+    invariant matching.is_valid(candidates), matching.are_stuck(candidates, stuck)
+    invariant every i in 0..requirement { matching.chosen[i] is not none or stuck.has(i) }
 
     if matching.chosen[requirement] is none {
       matching.make_room(candidates, requirement, edit stuck)
     }
+  }
+
+  prove every other: List<Size?> {
+    if is_choice(candidates, other) { met_count(other) <= met_count(matching.chosen) }
+  } by {
+    none_meets_more(matching, candidates, stuck, other)
   }
 
   matching.chosen
@@ -109,25 +109,25 @@ fn Matching.give(edit self, requirement: Size, part: Size) -> Size? {
 // If there's no way, none of the requirements that it tried can ever make room, so it adds them to
 // `stuck`. Trying them again would take cubic time on an assembly that lacks many fasteners.
 fn Matching.make_room(edit self, candidates: [List<Size>], start: Size, edit stuck: Set<Size>) {
-  proved require stuck.is_empty() or cannot_meet_all(candidates)
-  proved require @is_valid(candidates), start < @chosen.size, @chosen[start] is none
+  proved require @is_valid(candidates), @are_stuck(candidates, stuck)
+  proved require start < @chosen.size, @chosen[start] is none
   claim @is_valid(candidates) and @keeps_all_of(old self)
-  claim stuck.is_empty() or cannot_meet_all(candidates)
-  claim if @chosen[start] is none {
-    cannot_meet_all(candidates) and every part in candidates[start] { @holders[part] is not none }
-  }
+  claim @are_stuck(candidates, stuck), every requirement in old stuck { stuck.has(requirement) }
+  claim @chosen[start] is not none or stuck.has(start)
 
   // The requirements that might move, each with the position here of one that wants its part.
   var movers = Map<Size, Size>()
   movers[start] = 0
   for at in 0..candidates.size {
     invariant at <= movers.size
+    invariant every mover, _ in movers { mover == start or not stuck.has(mover) }
     invariant identical(self, old self), @is_search(candidates, movers), movers.key_at(0) == start
     invariant every i in 0..at { @are_held_by(candidates[movers.key_at(i)], movers, stuck) }
 
     if at == movers.size { break }
     requirement = movers.key_at(at)
     for done, part in candidates[requirement] {
+      invariant every mover, _ in movers { mover == start or not stuck.has(mover) }
       invariant at < movers.size and movers.key_at(at) == requirement
       invariant identical(self, old self), @is_search(candidates, movers), movers.key_at(0) == start
       invariant every i in 0..at { @are_held_by(candidates[movers.key_at(i)], movers, stuck) }
@@ -144,10 +144,6 @@ fn Matching.make_room(edit self, candidates: [List<Size>], start: Size, edit stu
 
   // Each mover is a different requirement, so the loop didn't stop before the last of them.
   proof pigeonhole_in_range(movers.keys(), mover => mover, 0, candidates.size)
-  prove every chosen: List<Size> { not meets_all(candidates, chosen) } by {
-    if stuck.is_empty() { too_few_parts(self, candidates, movers, stuck, chosen) }
-  }
-
   stuck.extend(movers.keys())
 }
 
@@ -156,6 +152,21 @@ spec fn Matching.keeps_all_of(self, before: Matching) -> Bool {
     and @holders.size == before.holders.size
     and (every i, choice in before.chosen { choice is none or @chosen[i] is not none })
     and every part, holder in before.holders { holder is none or @holders[part] is not none }
+}
+
+spec fn Matching.keeps_other_holders_of(self, before: Matching, movers: Map<Size, Size>) -> Bool {
+  @holders.size == before.holders.size and every part, holder in before.holders {
+    if holder is some(requirement) and not movers.has(requirement) { @holders[part] == holder }
+  }
+}
+
+// The stuck requirements hold all of each other's candidates, so none of them can make room.
+spec fn Matching.are_stuck(self, candidates: [List<Size>], stuck: Set<Size>) -> Bool {
+  every requirement in stuck {
+    requirement < candidates.size and every part in candidates[requirement] {
+      part < @holders.size and @holders[part] is some(holder) and stuck.has(holder)
+    }
+  }
 }
 
 spec fn Matching.are_held_by(
@@ -195,12 +206,14 @@ fn Matching.move_along(
   proved require @is_valid(candidates), @is_search(candidates, movers), last < movers.size
   proved require candidates[movers.key_at(last)].has(free), @holders[free] is none
   claim @is_valid(candidates) and @keeps_all_of(old self) and @chosen[movers.key_at(0)] is not none
+  claim @keeps_other_holders_of(old self, movers)
 
   var at = last, part = free
 
   // Each move goes to an earlier mover, and the first has no part to give up, which ends the loop.
   for moves in 0..last + 1 {
     invariant at <= last - moves
+    invariant @keeps_other_holders_of(old self, movers)
     invariant @is_valid(candidates), at < movers.size, @holders.size == old @holders.size
     invariant candidates[movers.key_at(at)].has(part), @holders[part] is none
     invariant every i in 0..=at { @chosen[movers.key_at(i)] == (old @chosen)[movers.key_at(i)] }
@@ -211,41 +224,52 @@ fn Matching.move_along(
   }
 }
 
-// If the movers hold all of their candidates, and one has none, they outnumber those candidates.
-proof fn too_few_parts(
+// No other choice meets more requirements, once every one that lacks a part is stuck.
+proof fn none_meets_more(
   matching: Matching,
   candidates: [List<Size>],
-  movers: Map<Size, Size>,
   stuck: Set<Size>,
-  chosen: [Size],
+  other: [Size?],
 ) {
-  require stuck.is_empty()
-  require matching.is_valid(candidates), matching.is_search(candidates, movers)
-  require every i in 0..movers.size {
-    matching.are_held_by(candidates[movers.key_at(i)], movers, stuck)
-  }
+  require matching.is_valid(candidates), matching.are_stuck(candidates, stuck)
+  require every i, choice in matching.chosen { choice is not none or stuck.has(i) }
+  require is_choice(candidates, other)
+  claim met_count(other) <= met_count(matching.chosen)
 
-  claim not meets_all(candidates, chosen)
-
-  if meets_all(candidates, chosen) {
-    prove every i in 0..movers.size { candidates[movers.key_at(i)].has(chosen[movers.key_at(i)]) }
-    rivals = range_list(0, movers.size).map(i => rival(matching, movers, chosen, i))
-    prove every i in 0..movers.size {
-      1 <= rivals[i] < movers.size
-        and matching.chosen[movers.key_at(rivals[i])] == chosen[movers.key_at(i)]
+  // Each requirement that `other` meets has a different counterpart, which the matching meets.
+  theirs = met_requirements(other)
+  ours = met_requirements(matching.chosen)
+  prove every i in theirs { ours.has(counterpart(matching, stuck, other, i)) }
+  prove every i in theirs {
+    every j in theirs {
+      i == j or counterpart(matching, stuck, other, i) != counterpart(matching, stuck, other, j)
     }
-
-    // Each mover has a different rival, yet the first mover is nobody's, so there are too few.
-    prove rivals.all_distinct(each => each)
-    pigeonhole_in_range(rivals, each => each, 1, movers.size)
   }
+
+  pigeonhole(theirs, i => counterpart(matching, stuck, other, i), ours)
 }
 
-// The position of the mover that now holds the part which `chosen` gives to the mover at `at`.
-spec fn rival(matching: Matching, movers: Map<Size, Size>, chosen: [Size], at: Int) -> Int {
-  if not (0 <= at < movers.size) { return -1 }
-  part = chosen.get(movers.key_at(at)) else return -1
-  if part >= matching.holders.size { return -1 }
-  holder = matching.holders[part] else return -1
-  movers.position(holder) else -1
+spec fn met_requirements(chosen: [Size?]) -> [Int] {
+  claim result.size == met_count(chosen), result.all_distinct(i => i)
+  claim every i in result { 0 <= i < chosen.size and chosen[i] is not none }
+  claim every i, choice in chosen { choice is none or result.has(i) }
+
+  if chosen.size == 0 { return [] }
+  last = chosen.size - 1
+  met_requirements(chosen[..last]) + if chosen[last] is none { [] } else { [last] }
+}
+
+// For a stuck requirement, that's the holder of the part which `other` gives it. Any other
+// requirement is its own counterpart.
+spec fn counterpart(matching: Matching, stuck: Set<Size>, other: [Size?], requirement: Int) -> Int {
+  if 0 <= requirement < other.size
+      and Size.of(requirement) is some(key)
+      and stuck.has(key)
+      and other[requirement] is some(part)
+      and part < matching.holders.size
+      and matching.holders[part] is some(holder) {
+    holder
+  } else {
+    requirement
+  }
 }

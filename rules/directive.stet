@@ -1,6 +1,6 @@
 // Matches a directive's required parts with the parts on one assembly.
 
-import ./assignment { assign, cannot_meet_all, meets_all }
+import ./assignment { assign, is_choice, met_count }
 import ./chains {
   StandIns, chain_ends_at_stand_in, chain_moves_forward, is_chain, is_shortest, only_moves_forward,
 }
@@ -94,6 +94,35 @@ pub spec fn are_complete(
   }
 }
 
+// Says that these chains meet some of the required parts, each with a different installed part.
+spec fn partly_satisfy(
+  replacements: Replacements,
+  required: [Text],
+  installed: [Text],
+  chains: [Chain?],
+) -> Bool {
+  chains.size == required.size and every i in 0..chains.size {
+    if chains[i] is some(chain) {
+      meets(replacements, required[i], installed, chain)
+        and every j in 0..i { chains[j]?.position != chain.position }
+    }
+  }
+}
+
+// Says that no choice of chains would meet more of the required parts.
+pub spec fn miss_fewest(
+  replacements: Replacements,
+  required: [Text],
+  installed: [Text],
+  findings: [Finding],
+) -> Bool {
+  every chains: List<Chain?> {
+    if partly_satisfy(replacements, required, installed, chains) {
+      chains.count(chain => chain is not none) <= findings.count(finding => finding is :met(_))
+    }
+  }
+}
+
 spec fn is_used(findings: [Finding], position: Size) -> Bool {
   any finding in findings { finding is :met(chain) and chain.position == position }
 }
@@ -101,6 +130,7 @@ spec fn is_used(findings: [Finding], position: Size) -> Bool {
 pub fn Directive.findings(self, installed: [Text]) -> List<Finding> {
   claim are_sound(@source, @required, installed, result), count_no_part_twice(result)
   claim are_complete(@source, @required, installed, result)
+  claim miss_fewest(@source, @required, installed, result)
 
   candidates = @required.map(part => @candidates(part, installed))
   chosen = assign(candidates, installed.size, (i, position) => @required[i] == installed[position])
@@ -112,11 +142,26 @@ pub fn Directive.findings(self, installed: [Text]) -> List<Finding> {
     findings.push(@finding(part, installed, chosen[i]))
   }
 
-  // Any chains that satisfied the directive would have been a way to meet every requirement.
-  prove every chains: List<Chain> {
-    if satisfy(@source, @required, installed, chains) { not cannot_meet_all(candidates) }
+  // Any other choice of chains would have been a choice among the candidates.
+  prove findings.count(finding => finding is :met(_)) == met_count(chosen)
+  prove every chains: List<Chain?> {
+    if partly_satisfy(@source, @required, installed, chains) {
+      chains.count(chain => chain is not none) <= met_count(chosen)
+    }
   } by {
-    prove meets_all(candidates, chains.map(chain => chain.position))
+    other = chains.map(chain => chain?.position)
+    prove is_choice(candidates, other)
+    prove met_count(other) == chains.count(chain => chain is not none)
+  }
+
+  prove miss_fewest(@source, @required, installed, findings)
+  prove every chains: List<Chain> {
+    if satisfy(@source, @required, installed, chains) {
+      every choice in chosen { choice is not none }
+    }
+  } by {
+    other = chains.map(chain => some(chain.position))
+    prove is_choice(candidates, other) and met_count(other) == chosen.size
   }
 
   // What's known about the positions carries over to the findings.
@@ -128,7 +173,6 @@ pub fn Directive.findings(self, installed: [Text]) -> List<Finding> {
     if finding is :missing(part) {
       chosen[i] is none
         and part == @required[i]
-        and cannot_meet_all(candidates)
         and every position in candidates[i] { is_used(findings, position) }
     }
   }
