@@ -7,9 +7,9 @@ must be proved
 must only panic explicitly
 must terminate
 
-import ./rules/catalog { ask }
+import ./rules/catalog { ask, was_answer }
 import ./rules/directive { Directive, are_complete, are_sound, count_no_part_twice, miss_fewest }
-import ./rules/mixing { are_forbidden_pairs, forbidden_pairs, read_restrictions }
+import ./rules/mixing { are_forbidden_pairs, forbidden_pairs, read_restrictions, was_restricted }
 import ./rules/replacements { Replacements, was_listed, was_listed_as_cycle, was_named }
 import ./rules/report
 
@@ -44,10 +44,10 @@ pub fn check<E>(
     was_named(required, part) or any assembly in assemblies { assembly.installed.has(part) }
   }
 
-  // Each report is exactly right for the replacements and the restrictions that were read.
+  // Each report is exactly right for the replacements and the restrictions that the lookup gave.
   claim if succeeds {
     any Replacements.read(_, _) returned replacements {
-      every i in 0..assemblies.size {
+      are_answers(replacements, required) and every i in 0..assemblies.size {
         has_right_findings(replacements, required, assemblies[i].installed, result[i])
       }
     }
@@ -57,6 +57,9 @@ pub fn check<E>(
     any read_restrictions(_, _, _) returned restrictions {
       every i in 0..assemblies.size {
         are_forbidden_pairs(restrictions, assemblies[i].installed, result[i].forbidden_pairs)
+          and every part in assemblies[i].installed {
+            restrictions.has(part) and was_restricted(part, restrictions[part])
+          }
       }
     }
   }
@@ -110,6 +113,12 @@ fn installed_parts(assemblies: [Assembly]) -> Set<Text> {
   var parts = Set<Text>()
   for assembly in assemblies { parts.extend(assembly.installed) }
   parts
+}
+
+// Each required part has an entry, as do all that it leads to, and each is what the lookup gave.
+spec fn are_answers(replacements: Replacements, required: [Text]) -> Bool {
+  (every part in required { replacements.entries.has(part) })
+    and every part, entry in replacements.entries { was_answer(part, entry) }
 }
 
 spec fn has_right_findings(

@@ -84,13 +84,18 @@ pub spec fn is_forbidden(
   }
 }
 
-// Says that these are all of an assembly's forbidden pairs, and no others.
+// Says that these are all of an assembly's forbidden pairs, each once, and no others.
 pub spec fn are_forbidden_pairs(
   restrictions: Restrictions,
   installed: [Text],
   pairs: [ForbiddenPair],
 ) -> Bool {
-  (every pair in pairs { is_forbidden(restrictions, installed, pair) })
+  (every pair in pairs {
+    is_forbidden(restrictions, installed, pair) and pair.first <= pair.second
+  })
+    and (every i in 0..pairs.size {
+      every j in 0..i { not pairs[i].is_of(pairs[j].first, pairs[j].second) }
+    })
     and every i in 0..installed.size {
       every j in 0..installed.size {
         if forbids(restrictions, installed, i, j) {
@@ -108,7 +113,10 @@ pub fn forbidden_pairs(restrictions: Restrictions, installed: [Text]) -> List<Fo
   positions = last_positions(installed)
   var pairs = Set<ForbiddenPair>()
   for at, part in installed {
-    invariant every pair in pairs { is_forbidden(restrictions, installed, pair) }
+    invariant every pair in pairs {
+      is_forbidden(restrictions, installed, pair) and pair.first <= pair.second
+    }
+
     invariant every i in 0..at {
       every other in restrictions[installed[i]] {
         if positions.get(other) is some(j) and j != i { pairs.has(pair_of(installed[i], other)) }
@@ -116,7 +124,10 @@ pub fn forbidden_pairs(restrictions: Restrictions, installed: [Text]) -> List<Fo
     }
 
     for done, other in restrictions[part] {
-      invariant every pair in pairs { is_forbidden(restrictions, installed, pair) }
+      invariant every pair in pairs {
+        is_forbidden(restrictions, installed, pair) and pair.first <= pair.second
+      }
+
       invariant every i in 0..at {
         every other in restrictions[installed[i]] {
           if positions.get(other) is some(j) and j != i { pairs.has(pair_of(installed[i], other)) }

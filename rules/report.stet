@@ -30,6 +30,9 @@ pub fn Report.is_compliant(self) -> Bool {
 
 // The required parts that weren't met, in the directive's order.
 pub fn Report.missing_parts(self) -> List<Text> {
+  claim result.size == @findings.count(finding => finding is :missing(_))
+  claim every part: Text { result.has(part) == @findings.has(:missing(part)) }
+
   @findings.filter_map(finding => if finding is :missing(part) { part } else { none })
 }
 
