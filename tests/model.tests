@@ -140,3 +140,38 @@ test "every set of replacements among three parts, for directives and assemblies
     }
   }
 }
+
+// Nothing provides this port, so each question gets a new answer, as it might from a live database.
+port LiveCatalog {
+  entry(part: Part) readonly -> LiveEntry
+}
+
+data LiveEntry { replaced_by: List<Part>, incompatible_with: List<Part> }
+
+fn LiveEntry.newer_than(self, part: Part) -> List<Part> {
+  @replaced_by.filter(newer => Int(part) < Int(newer))
+}
+
+fn from_live_catalog(name: Str) -> Entry {
+  live = LiveCatalog.entry(part_named(name))
+  Entry {
+    replaced_by: names(live.newer_than(part_named(name))),
+    incompatible_with: names(live.incompatible_with),
+  }
+}
+
+test "a catalog that keeps changing" (required: Directive, fleet: Fleet) {
+  assemblies = fleet.map(parts => Assembly { name: "any", installed: names(parts) })
+  reports = check(names(required), assemblies, from_live_catalog)
+
+  var answers = World { replacements: [], restrictions: [] }, asked = Set<Part>()
+  for call in LiveCatalog.entry.calls {
+    part = call.args.part
+    live = call.result else panic("each question was answered")
+    expect asked.add(part)
+    for newer in live.newer_than(part) { answers.replacements.push((part, newer)) }
+    for other in live.incompatible_with { answers.restrictions.push((part, other)) }
+  }
+
+  for i, installed in fleet { answers.expect_report(required, installed, reports[i]) }
+}
