@@ -46,8 +46,6 @@ pub inline fn assign(
   }
 
   for requirement, parts in candidates {
-    invariant matching.is_valid(candidates) and matching.holders.size == part_count
-
     free = parts.first_where(part => matching.holders[part] is none and is_exact(requirement, part))
     if free is some(part) { _ = matching.give(requirement, part) }
   }
@@ -213,12 +211,10 @@ fn Matching.move_along(
   // Each move goes to an earlier mover, and the first has no part to give up, which ends the loop.
   for moves in 0..last + 1 {
     invariant at <= last - moves
-    invariant @keeps_other_holders_of(old self, movers)
     invariant @is_valid(candidates), at < movers.size, @holders.size == old @holders.size
     invariant candidates[movers.key_at(at)].has(part), @holders[part] is none
     invariant every i in 0..=at { @chosen[movers.key_at(i)] == (old @chosen)[movers.key_at(i)] }
 
-    prove every i in 0..=at { movers.position(movers.key_at(i)) == i }
     part = @give(movers.key_at(at), part) else return
     at = movers.value_at(at)
   }
@@ -236,10 +232,13 @@ proof fn none_meets_more(
   require is_choice(candidates, other)
   claim met_count(other) <= met_count(matching.chosen)
 
-  // Each requirement that `other` meets has a different counterpart, which the matching meets.
   theirs = met_requirements(other)
   ours = met_requirements(matching.chosen)
+
+  // Each requirement that `other` meets has a counterpart that the matching meets.
   prove every i in theirs { ours.has(counterpart(matching, stuck, other, i)) }
+
+  // No two have the same counterpart, so the matching meets at least as many.
   prove every i in theirs {
     every j in theirs {
       i == j or counterpart(matching, stuck, other, i) != counterpart(matching, stuck, other, j)

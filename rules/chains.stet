@@ -170,7 +170,6 @@ proof fn chain_is_no_shorter(stand_ins: StandIns, parts: [Text], to: Str) {
   claim stand_ins.previous.position(to) is some(at) and stand_ins.depths[at] < parts.size
   decreases parts.size
 
-  chain_ends_at_stand_in(stand_ins, parts, to)
   if parts.size > 1 {
     chain_is_no_shorter(stand_ins, parts[..parts.size - 1], parts[parts.size - 2])
   }

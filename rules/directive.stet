@@ -137,7 +137,6 @@ pub fn Directive.findings(self, installed: [Text]) -> List<Finding> {
   var findings = List<Finding>()
   for i, part in @required {
     invariant findings.size == i and are_sound(@source, @required[..i], installed, findings)
-    invariant every j in 0..i { chosen[j] == position_of(findings[j]) }
 
     findings.push(@finding(part, installed, chosen[i]))
   }
@@ -151,10 +150,8 @@ pub fn Directive.findings(self, installed: [Text]) -> List<Finding> {
   } by {
     other = chains.map(chain => chain?.position)
     prove is_choice(candidates, other)
-    prove met_count(other) == chains.count(chain => chain is not none)
   }
 
-  prove miss_fewest(@source, @required, installed, findings)
   prove every chains: List<Chain> {
     if satisfy(@source, @required, installed, chains) {
       every choice in chosen { choice is not none }
