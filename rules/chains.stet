@@ -34,11 +34,16 @@ pub type StandIns {
   claim is_tree(@source, @required, @previous), is_closed(@source, @previous, @previous.size)
   claim are_depths(@previous, @depths), has_no_shortcut(@source, @previous, @depths, @previous.size)
 
+// Unlike `key_at`, this has a value everywhere, so a proof needn't assume that it returns.
+spec fn part_at(previous: Map<Text, Size>, at: Int) -> Str {
+  if previous.entry_list().get(at) is some(entry) { entry.key } else { "" }
+}
+
 // Every part but the first replaces an earlier one.
 spec fn is_tree(replacements: Replacements, required: Str, previous: Map<Text, Size>) -> Bool {
-  previous.size > 0 and previous.key_at(0) == required and every i in 1..previous.size {
+  previous.size > 0 and part_at(previous, 0) == required and every i in 1..previous.size {
     previous.value_at(i) < i
-      and is_step(replacements, previous.key_at(previous.value_at(i)), previous.key_at(i))
+      and is_step(replacements, part_at(previous, previous.value_at(i)), part_at(previous, i))
   }
 }
 
@@ -52,6 +57,7 @@ spec fn is_closed(replacements: Replacements, previous: Map<Text, Size>, count: 
   }
 }
 
+// Each part is one step deeper than the part that it was found to replace.
 spec fn are_depths(previous: Map<Text, Size>, depths: [Int]) -> Bool {
   depths.size == previous.size and every i, depth in depths {
     if i == 0 {
@@ -71,7 +77,7 @@ spec fn has_no_shortcut(
 ) -> Bool {
   depths.size == previous.size and every i in 0..previous.size {
     every j in 0..previous.size {
-      if i < count and is_step(replacements, previous.key_at(i), previous.key_at(j)) {
+      if i < count and is_step(replacements, part_at(previous, i), part_at(previous, j)) {
         depths[j] <= depths[i] + 1
       }
     }
