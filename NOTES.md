@@ -4,6 +4,7 @@
 - **May one installed part satisfy two required parts?** We say no, as the safer answer: each required part needs an installed part of its own, and a number that is listed twice needs two. So an assembly in which one new part does the work of two old ones is reported as missing a part.
 - **How much does a cycle spoil?** If the replacements of a required part lead into a cycle, nobody can tell which of those parts is newer. So the whole check fails with that cycle, even for assemblies that hold the required part itself. A cycle that no required part leads to is never read, and isn't reported.
 - **Does a newer part inherit the mixing restrictions of the part that it replaces?** We say no. Only the pairs that the catalog lists are forbidden.
+- **May the catalog change while a check runs?** We allow it, and keep the first answer for each part. Different parts may still be read before and after an edit, which only the caller can prevent, by reading from a snapshot.
 
 ## Rules that must always hold
 1. An assembly is compliant only if every required part is installed, or a replacement for it is, and no installed part is counted twice.

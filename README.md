@@ -56,17 +56,34 @@ demo/main.stet is a longer example, which also handles a cycle. Build it with `s
 Checking 20,000 assemblies of 200 parts against 20 required parts takes about a second. An assembly's time usually grows as its parts times the required parts.
 
 ## What's proved
-"The catalog" here means the answers that your lookup gave during the call. Whenever `check` returns reports:
+"The catalog" here means the answers that your lookup gave during the call. It's never asked about a part twice, so there's just one answer for each. Whenever `check` returns reports:
 - A compliant assembly has a different installed part for each required part, with a chain from the one that's required to the one that's installed.
 - Every step in a chain is an entry in the catalog, from the older part to the newer. A chain never repeats a part, and none of its parts is listed as a replacement for a later one.
+- No shorter chain joins the same two parts. Another installed part may have had a shorter one.
 - No required part leads into a cycle.
-- A compliant assembly has no forbidden pair. A report names all of an assembly's forbidden pairs, and no others.
-- A part is called missing only if no choice of chains could satisfy the directive, and every installed part that could stand in for it meets another requirement.
+- The lookup was asked about every installed part, and a compliant assembly has no forbidden pair. A report names each of an assembly's forbidden pairs once, and no others.
+- No other choice of chains would meet more of the required parts. So a part is called missing only if the directive can't be satisfied, and then every installed part that could stand in for it meets another requirement.
+- `is_compliant()` is true exactly when no part is missing and no pair is forbidden, and `missing_parts()` has just the missing parts.
 
-When it reports a cycle, each step of that cycle is in the catalog. No index or sum in the package can go out of range.
+And for every call:
+- A cycle that it reports is in the catalog, step by step, and a required part leads to it.
+- It only asks about parts that are required, installed, or named in an answer as a replacement. With no part asked about twice, it can't go round a cycle.
+- Each of its loops ends, and no index or sum in it can go out of range. It has no call of `panic`.
+
+### Where the proofs stop
+- **Your lookup is your own.** It may panic or never return. If it makes up new replacements without end, the check runs out of memory.
+- **A live catalog isn't frozen.** Two parts' entries may be read before and after someone's edit, and a verdict rests on both. If that matters, have the lookup read a snapshot, or within one transaction.
+- **A cycle that no required part leads to** isn't reported, even among the installed parts.
+- **The claims see the questions that go through `ask`** in rules/catalog.stet. That `ask` hands them to your lookup unchanged, and that nothing else calls the lookup, is only tested.
+- **They're proved for a lookup that can't fail, and one that fails with an Int.** The package only passes a failure on, so if your lookup fails with a `Cycle` of its own, nothing is proved of that cycle.
+- Nothing is proved about time or memory.
+
+## What the compiler checks
+Checking never changes the catalog. The package uses no file or other port of its own, and the compiler refuses a lookup that edits a variable, writes a file or calls an operation that isn't `readonly`. test/readonly_lookup.sh tries all three. If a host provides your `readonly` operation, the compiler takes its word for that.
 
 ## What's only tested
-- That a check ends, and that a cycle which it reports is one that a required part leads to.
-- That chains are shortest, as few parts as possible are called missing, a part meets its own number first, and no pair is named twice. These are compared with a model that tries every possibility.
-- `missing_parts()`, the printed text, and how often the lookup is asked.
+- That a part meets a requirement for its own number first, the order of `missing_parts()`, and the printed text. These are tried on random directives of up to 40 parts (tests/wide.tests).
+- That a reported cycle repeats no part but its first, and that your lookup's failure is passed on unchanged.
+- That the claims say what was meant. Reports are compared with a model that tries every possibility on five part numbers, even when each question gets a new answer (tests/model.tests).
+- That `stet add` warns of no panic or endless loop (test/added_to_a_project.sh).
 - Large inputs, such as a catalog with 500,000 parts in one line of replacements (test/large.stet).
