@@ -85,5 +85,5 @@ Checking never changes the catalog. The package uses no file or other port of it
 - That a part meets a requirement for its own number first, the order of `missing_parts()`, and the printed text. These are tried on random directives of up to 40 parts (tests/wide.tests).
 - That a reported cycle repeats no part but its first, and that your lookup's failure is passed on unchanged.
 - That the claims say what was meant. Reports are compared with a model that tries every possibility on five part numbers, even when each question gets a new answer (tests/model.tests).
-- That `stet add` warns of no panic or endless loop (test/added_to_a_project.sh).
+- That `stet add` warns of no panic or endless loop (slow/added_to_a_project.sh). That takes a minute on a new machine, so it's run by hand, from this folder.
 - Large inputs, such as a catalog with 500,000 parts in one line of replacements (test/large.stet).

@@ -6,7 +6,7 @@ set -eu
 folder=$(mktemp -d)
 trap 'rm -rf "$folder"' EXIT
 
-# The other scripts are writing in tmp/, so this copies just the sources.
+# This copies just the sources, since other scripts may be writing in tmp/.
 mkdir "$folder/package"
 cp -R package.stet interchange.stet rules "$folder/package"
 cd "$folder"
