@@ -1,14 +1,34 @@
 // Gives each requirement an installed part of its own, where that can be done.
 //
-// Requirements and installed parts are both known by their positions. `candidates` has, for each
-// requirement, the installed parts that could meet it. Taking the first free one isn't enough,
-// since it may be the only one that meets a later requirement. So this finds a maximum matching.
+// Requirements and installed parts are both known by their positions. Taking the first free part
+// that fits isn't enough, since it may be the only one that meets a later requirement. So this
+// finds a maximum matching. The copies of a number are all alike, so its search goes from group to
+// group, and takes no longer for a thousand rivets than for one.
 
-// Says that `chosen` gives each requirement one of its candidates or none, and uses no part twice.
-pub spec fn is_choice(candidates: [List<Size>], chosen: [Size?]) -> Bool {
-  chosen.size == candidates.size
+import ./groups { Groups }
+import ./holders { Holders }
+
+// `candidates` has, for each required group, the installed groups whose parts could meet it.
+pub data Puzzle { required: read Groups, installed: read Groups, candidates: [List<Size>] }
+
+pub spec fn Puzzle.is_valid(self) -> Bool {
+  @candidates.size == @required.members.size and every groups in @candidates {
+    every group in groups { group < @installed.members.size }
+  }
+}
+
+pub spec fn Puzzle.fits(self, requirement: Int, part: Int) -> Bool {
+  0 <= requirement < @required.group_of.size
+    and 0 <= part < @installed.group_of.size
+    and @required.group_of[requirement] < @candidates.size
+    and @candidates[@required.group_of[requirement]].has(@installed.group_of[part])
+}
+
+// Says that `chosen` gives each requirement a part that fits or none, and uses no part twice.
+pub spec fn is_choice(puzzle: Puzzle, chosen: [Size?]) -> Bool {
+  chosen.size == puzzle.required.group_of.size
     and (every i, choice in chosen {
-      if choice is some(part) { candidates[i].has(part) }
+      if choice is some(part) { puzzle.fits(i, part) }
     })
     and every i in 0..chosen.size {
       every j in 0..i { chosen[i] is none or chosen[i] != chosen[j] }
@@ -17,235 +37,357 @@ pub spec fn is_choice(candidates: [List<Size>], chosen: [Size?]) -> Bool {
 
 pub spec fn met_count(chosen: [Size?]) -> Int { chosen.count(choice => choice is not none) }
 
-pub spec fn meets_most(candidates: [List<Size>], chosen: [Size?]) -> Bool {
+pub spec fn meets_most(puzzle: Puzzle, chosen: [Size?]) -> Bool {
   every other: List<Size?> {
-    if is_choice(candidates, other) { met_count(other) <= met_count(chosen) }
+    if is_choice(puzzle, other) { met_count(other) <= met_count(chosen) }
   }
 }
 
 // Returns the part for each requirement, or none for as few of them as possible. A requirement that
-// can have an exact part gets it before any other requirement can.
-//
-// It's inline so that the indexes in a caller's `is_exact` are proved in the projects that add us.
-pub inline fn assign(
-  candidates: [List<Size>],
-  part_count: Size,
-  is_exact: fn(Size, Size) -> Bool,
-) -> List<Size?> {
-  proved require are_in_range(candidates, part_count)
-  claim is_choice(candidates, result), meets_most(candidates, result)
+// can have a part with its own number gets it before any other requirement can.
+pub fn assign(puzzle: Puzzle) -> List<Size?> {
+  proved require puzzle.is_valid()
+  claim is_choice(puzzle, result), meets_most(puzzle, result)
   claim every i, choice in result {
-    if choice is none {
-      every part in candidates[i] { result.has(some(part)) }
+    every part: Size {
+      if choice is none and puzzle.fits(i, part) { result.has(some(part)) }
     }
   }
 
   var matching = Matching {
-    chosen: List.filled(candidates.size, none),
-    holders: List.filled(part_count, none),
+    chosen: List.filled(puzzle.required.group_of.size, none),
+    taken: List.filled(puzzle.installed.members.size, 0),
+    holders: List.filled(puzzle.installed.members.size, Holders()),
   }
 
-  for requirement, parts in candidates {
-    free = parts.first_where(part => matching.holders[part] is none and is_exact(requirement, part))
-    if free is some(part) { _ = matching.give(requirement, part) }
-  }
+  matching.give_own_numbers(puzzle)
 
   var stuck = Set<Size>()
-  for requirement in 0..candidates.size {
-    invariant matching.is_valid(candidates), matching.are_stuck(candidates, stuck)
-    invariant every i in 0..requirement { matching.chosen[i] is not none or stuck.has(i) }
+  for requirement, group in puzzle.required.group_of {
+    invariant matching.is_valid(puzzle), matching.is_tallied(puzzle)
+    invariant matching.are_stuck(puzzle, stuck)
+    invariant every i in 0..requirement {
+      matching.chosen[i] is not none or stuck.has(puzzle.required.group_of[i])
+    }
 
-    if matching.chosen[requirement] is none {
-      matching.make_room(candidates, requirement, edit stuck)
+    if matching.chosen[requirement] is none and not stuck.has(group) {
+      matching.make_room(puzzle, requirement, edit stuck)
     }
   }
 
   prove every other: List<Size?> {
-    if is_choice(candidates, other) { met_count(other) <= met_count(matching.chosen) }
+    if is_choice(puzzle, other) { met_count(other) <= met_count(matching.chosen) }
   } by {
-    none_meets_more(matching, candidates, stuck, other)
+    none_meets_more(matching, puzzle, stuck, other)
   }
 
   matching.chosen
 }
 
-pub spec fn are_in_range(candidates: [List<Size>], part_count: Int) -> Bool {
-  every parts in candidates {
-    every part in parts { part < part_count }
+type Matching {
+  // The part that each requirement has.
+  chosen: List<Size?>,
+  // For each installed group, how many of its parts have been given out. They go in order.
+  taken: List<Size>,
+  // For each installed group, the requirements that have its parts.
+  holders: List<Holders>,
+}
+
+spec fn Matching.is_valid(self, puzzle: Puzzle) -> Bool {
+  puzzle.is_valid()
+    and is_choice(puzzle, @chosen)
+    and @taken.size == puzzle.installed.members.size
+    and @holders.size == puzzle.installed.members.size
+    and (every i, choice in @chosen {
+      if choice is some(part) {
+        @holders[puzzle.installed.group_of[part]].has(puzzle.required.group_of[i], Size(i))
+      }
+    })
+    and every candidate in 0..@holders.size {
+      every group: Size {
+        every i: Size {
+          if @holders[candidate].has(group, i) {
+            i < @chosen.size
+              and puzzle.required.group_of[i] == group
+              and @chosen[i] is some(part)
+              and puzzle.installed.group_of[part] == candidate
+          }
+        }
+      }
+    }
+}
+
+// The parts that are held are the first `taken` of each group.
+spec fn Matching.is_tallied(self, puzzle: Puzzle) -> Bool {
+  @taken.size == puzzle.installed.members.size and every group, count in @taken {
+    every i, part in puzzle.installed.members.value_at(group) {
+      @chosen.has(some(part)) == (i < count)
+    }
   }
 }
 
-// The part that each requirement has, and the requirement that has each part.
-type Matching { chosen: List<Size?>, holders: List<Size?> }
+fn Matching.next_free(self, puzzle: Puzzle, group: Size) -> Size? {
+  proved require @is_tallied(puzzle), group < @taken.size
+  claim result == puzzle.installed.members.value_at(group).get(@taken[group])
+  claim if result is some(part) {
+    part < puzzle.installed.group_of.size
+      and puzzle.installed.group_of[part] == group
+      and not @chosen.has(some(part))
+  }
 
-spec fn Matching.is_valid(self, candidates: [List<Size>]) -> Bool {
-  @chosen.size == candidates.size
-    and are_in_range(candidates, @holders.size)
-    and (every i, choice in @chosen {
-      if choice is some(part) {
-        candidates[i].has(part) and part < @holders.size and @holders[part] == i
-      }
-    })
-    and every part, holder in @holders {
-      if holder is some(i) { i < @chosen.size and @chosen[i] == part }
+  puzzle.installed.members.value_at(group).get(@taken[group])
+}
+
+fn Matching.give_own_numbers(edit self, puzzle: Puzzle) {
+  proved require @is_valid(puzzle), @is_tallied(puzzle), every choice in @chosen { choice is none }
+  claim @is_valid(puzzle), @is_tallied(puzzle)
+
+  for requirement, group in puzzle.required.group_of {
+    invariant @is_valid(puzzle), @is_tallied(puzzle)
+    invariant every i in requirement..@chosen.size { @chosen[i] is none }
+
+    own = puzzle.installed.members.position(puzzle.required.members.key_at(group)) else continue
+    if puzzle.candidates[group].has(own) and @next_free(puzzle, own) is some(part) {
+      _ = @give(puzzle, requirement, part)
+      @taken[own] += 1
     }
+  }
 }
 
 // Gives a free part to a requirement, and returns the part that it gives up.
-fn Matching.give(edit self, requirement: Size, part: Size) -> Size? {
-  proved require requirement < @chosen.size, part < @holders.size
-  proved require if @chosen[requirement] is some(held) { held < @holders.size }
+fn Matching.give(edit self, puzzle: Puzzle, requirement: Size, part: Size) -> Size? {
+  proved require @is_valid(puzzle), puzzle.fits(requirement, part), not @chosen.has(some(part))
+  claim @is_valid(puzzle), @taken == old @taken, result == (old @chosen)[requirement]
+  claim @chosen.size == (old @chosen).size and every i, choice in @chosen {
+    choice == if i == requirement { some(part) } else { (old @chosen)[i] }
+  }
 
+  claim every other: Size {
+    @chosen.has(some(other))
+      == (other == part or ((old @chosen).has(some(other)) and result != other))
+  }
+
+  group = puzzle.required.group_of[requirement]
   given_up = replace(edit @chosen[requirement], part)
-  if given_up is some(freed) { @holders[freed] = none }
-  @holders[part] = requirement
+  if given_up is some(freed) {
+    @holders[puzzle.installed.group_of[freed]].remove(group, requirement)
+  }
+
+  @holders[puzzle.installed.group_of[part]].add(group, requirement)
   given_up
 }
 
+// A requirement that might move to another part, and the position of a mover that wants its own.
+type Mover { requirement: Size, wanted_by: Size }
+
+// A search has one mover for each required group that it has reached.
+type Movers = Map<Size, Mover>
+
 // Finds a part for `start`, moving other requirements to other parts if it has to.
 //
-// If there's no way, none of the requirements that it tried can ever make room, so it adds them to
-// `stuck`. Trying them again would take cubic time on an assembly that lacks many fasteners.
-fn Matching.make_room(edit self, candidates: [List<Size>], start: Size, edit stuck: Set<Size>) {
-  proved require @is_valid(candidates), @are_stuck(candidates, stuck)
+// If there's no way, none of the groups that it tried can ever make room, so it adds them to
+// `stuck`, and no later search tries them again.
+fn Matching.make_room(edit self, puzzle: Puzzle, start: Size, edit stuck: Set<Size>) {
+  proved require @is_valid(puzzle), @is_tallied(puzzle), @are_stuck(puzzle, stuck)
   proved require start < @chosen.size, @chosen[start] is none
-  claim @is_valid(candidates) and @keeps_all_of(old self)
-  claim @are_stuck(candidates, stuck), every requirement in old stuck { stuck.has(requirement) }
-  claim @chosen[start] is not none or stuck.has(start)
+  proved require not stuck.has(puzzle.required.group_of[start])
+  claim @is_valid(puzzle), @is_tallied(puzzle), @meets_all_of(old self)
+  claim @are_stuck(puzzle, stuck), every group in old stuck { stuck.has(group) }
+  claim @chosen[start] is not none or stuck.has(puzzle.required.group_of[start])
 
-  // The requirements that might move, each with the position here of one that wants its part.
-  var movers = Map<Size, Size>()
-  movers[start] = 0
-  for at in 0..candidates.size {
-    invariant at <= movers.size
-    invariant every mover, _ in movers { mover == start or not stuck.has(mover) }
-    invariant identical(self, old self), @is_search(candidates, movers), movers.key_at(0) == start
-    invariant every i in 0..at { @are_held_by(candidates[movers.key_at(i)], movers, stuck) }
+  var movers = Movers(), tried = Set<Size>()
+  movers[puzzle.required.group_of[start]] = Mover { requirement: start, wanted_by: 0 }
+  for at in 0..puzzle.candidates.size {
+    invariant at <= movers.size, identical(self, old self), identical(stuck, old stuck)
+    invariant @is_search(puzzle, movers, stuck), movers.value_at(0).requirement == start
+    invariant @are_held_by(puzzle, tried, movers, stuck)
+    invariant every i in 0..at {
+      every candidate in puzzle.candidates[movers.key_at(i)] { tried.has(candidate) }
+    }
 
     if at == movers.size { break }
-    requirement = movers.key_at(at)
-    for done, part in candidates[requirement] {
-      invariant every mover, _ in movers { mover == start or not stuck.has(mover) }
-      invariant at < movers.size and movers.key_at(at) == requirement
-      invariant identical(self, old self), @is_search(candidates, movers), movers.key_at(0) == start
-      invariant every i in 0..at { @are_held_by(candidates[movers.key_at(i)], movers, stuck) }
-      invariant @are_held_by(candidates[requirement][..done], movers, stuck)
+    group = movers.key_at(at)
+    for done, candidate in puzzle.candidates[group] {
+      invariant at < movers.size and movers.key_at(at) == group, identical(self, old self)
+      invariant @is_search(puzzle, movers, stuck), movers.value_at(0).requirement == start
+      invariant @are_held_by(puzzle, tried, movers, stuck)
+      invariant every i in 0..at {
+        every other in puzzle.candidates[movers.key_at(i)] { tried.has(other) }
+      }
 
-      holder = @holders[part] else {
-        @move_along(candidates, movers, at, part)
+      invariant every i in 0..done { tried.has(puzzle.candidates[group][i]) }
+
+      if tried.has(candidate) { continue }
+      if @next_free(puzzle, candidate) is some(part) {
+        @move_along(puzzle, movers, at, part)
+        @taken[candidate] += 1
         return
       }
 
-      if not stuck.has(holder) and not movers.has(holder) { movers[holder] = at }
+      @add_movers(puzzle, edit movers, at, candidate, stuck)
+      tried.add(candidate)
     }
   }
 
-  // Each mover is a different requirement, so the loop didn't stop before the last of them.
-  proof pigeonhole_in_range(movers.keys(), mover => mover, 0, candidates.size)
+  // Each mover is from a different group, so the loop didn't stop before the last of them.
+  proof pigeonhole_in_range(movers.keys(), group => group, 0, puzzle.candidates.size)
   stuck.extend(movers.keys())
 }
 
-spec fn Matching.keeps_all_of(self, before: Matching) -> Bool {
-  @chosen.size == before.chosen.size
-    and @holders.size == before.holders.size
-    and (every i, choice in before.chosen { choice is none or @chosen[i] is not none })
-    and every part, holder in before.holders { holder is none or @holders[part] is not none }
-}
+// The mover at `at` wants a part from `candidate`, so each group that holds one might move.
+fn Matching.add_movers(
+  self,
+  puzzle: Puzzle,
+  edit movers: Movers,
+  at: Size,
+  candidate: Size,
+  stuck: Set<Size>,
+) {
+  proved require @is_valid(puzzle), @is_search(puzzle, movers, stuck), at < movers.size
+  proved require puzzle.candidates[movers.key_at(at)].has(candidate)
+  claim @is_search(puzzle, movers, stuck), extends(movers, old movers)
+  claim every group, _ in @holders[candidate].by_group { movers.has(group) or stuck.has(group) }
 
-spec fn Matching.keeps_other_holders_of(self, before: Matching, movers: Map<Size, Size>) -> Bool {
-  @holders.size == before.holders.size and every part, holder in before.holders {
-    if holder is some(requirement) and not movers.has(requirement) { @holders[part] == holder }
-  }
-}
+  for group, requirements in @holders[candidate].by_group {
+    invariant @is_search(puzzle, movers, stuck), extends(movers, old movers)
 
-// The stuck requirements hold all of each other's candidates, so none of them can make room.
-spec fn Matching.are_stuck(self, candidates: [List<Size>], stuck: Set<Size>) -> Bool {
-  every requirement in stuck {
-    requirement < candidates.size and every part in candidates[requirement] {
-      part < @holders.size and @holders[part] is some(holder) and stuck.has(holder)
+    if not stuck.has(group) and not movers.has(group) {
+      requirement = requirements.key_at(0)
+      prove @holders[candidate].has(group, requirement)
+      movers[group] = Mover { requirement, wanted_by: at }
     }
   }
 }
 
-spec fn Matching.are_held_by(
-  self,
-  parts: [Size],
-  movers: Map<Size, Size>,
-  stuck: Set<Size>,
-) -> Bool {
-  every part in parts {
-    part < @holders.size
-      and @holders[part] is some(holder)
-      and (movers.has(holder) or stuck.has(holder))
+spec fn extends(movers: Movers, before: Movers) -> Bool {
+  before.size <= movers.size
+    and (every group, _ in before { movers.has(group) })
+    and every i in 0..before.size {
+      movers.key_at(i) == before.key_at(i) and movers.value_at(i) == before.value_at(i)
+    }
+}
+
+spec fn Matching.meets_all_of(self, before: Matching) -> Bool {
+  @chosen.size == before.chosen.size
+    and every i, choice in before.chosen { choice is none or @chosen[i] is not none }
+}
+
+// The stuck groups hold all the parts that would fit them, so none of them can make room.
+spec fn Matching.are_stuck(self, puzzle: Puzzle, stuck: Set<Size>) -> Bool {
+  every i, group in puzzle.required.group_of {
+    every part in 0..puzzle.installed.group_of.size {
+      if stuck.has(group) and puzzle.fits(i, part) {
+        any holder in 0..@chosen.size {
+          @chosen[holder] == part and stuck.has(puzzle.required.group_of[holder])
+        }
+      }
+    }
   }
 }
 
+// Every part in the installed groups that were tried is held by a mover's group, or a stuck one.
+spec fn Matching.are_held_by(
+  self,
+  puzzle: Puzzle,
+  tried: Set<Size>,
+  movers: Movers,
+  stuck: Set<Size>,
+) -> Bool {
+  every part, candidate in puzzle.installed.group_of {
+    if tried.has(candidate) {
+      any holder, group in puzzle.required.group_of {
+        @chosen[holder] == part and (movers.has(group) or stuck.has(group))
+      }
+    }
+  }
+}
+
+spec fn Matching.is_search(self, puzzle: Puzzle, movers: Movers, stuck: Set<Size>) -> Bool {
+  @are_movers(puzzle, movers) and every group, _ in movers { not stuck.has(group) }
+}
+
 // The first mover has no part, and each of the others has one that an earlier mover could use.
-spec fn Matching.is_search(self, candidates: [List<Size>], movers: Map<Size, Size>) -> Bool {
+spec fn Matching.are_movers(self, puzzle: Puzzle, movers: Movers) -> Bool {
   movers.size > 0
-    and @chosen.size == candidates.size
-    and (every i in 0..movers.size { movers.key_at(i) < @chosen.size })
-    and @chosen[movers.key_at(0)] is none
+    and @chosen.size == puzzle.required.group_of.size
+    and (every i in 0..movers.size {
+      movers.value_at(i).requirement < @chosen.size
+        and puzzle.required.group_of[movers.value_at(i).requirement] == movers.key_at(i)
+    })
+    and @chosen[movers.value_at(0).requirement] is none
     and every i in 1..movers.size {
-      movers.value_at(i) < i
-        and @chosen[movers.key_at(i)] is some(part)
-        and candidates[movers.key_at(movers.value_at(i))].has(part)
+      movers.value_at(i).wanted_by < i
+        and @chosen[movers.value_at(i).requirement] is some(part)
+        and puzzle.fits(movers.value_at(movers.value_at(i).wanted_by).requirement, part)
     }
 }
 
 // Gives a free part to the mover at `last`, its old part to the mover that wanted that, and so on.
-fn Matching.move_along(
-  edit self,
-  candidates: [List<Size>],
-  movers: Map<Size, Size>,
-  last: Size,
-  free: Size,
-) {
-  proved require @is_valid(candidates), @is_search(candidates, movers), last < movers.size
-  proved require candidates[movers.key_at(last)].has(free), @holders[free] is none
-  claim @is_valid(candidates) and @keeps_all_of(old self) and @chosen[movers.key_at(0)] is not none
-  claim @keeps_other_holders_of(old self, movers)
+fn Matching.move_along(edit self, puzzle: Puzzle, movers: Movers, last: Size, free: Size) {
+  proved require @is_valid(puzzle), @are_movers(puzzle, movers), last < movers.size
+  proved require puzzle.fits(movers.value_at(last).requirement, free), not @chosen.has(some(free))
+  claim @is_valid(puzzle), @meets_all_of(old self), @taken == old @taken
+  claim @chosen[movers.value_at(0).requirement] is not none
+  claim every i, group in puzzle.required.group_of {
+    movers.has(group) or @chosen[i] == (old @chosen)[i]
+  }
+
+  claim every other: Size {
+    @chosen.has(some(other)) == (other == free or (old @chosen).has(some(other)))
+  }
 
   var at = last, part = free
 
   // Each move goes to an earlier mover, and the first has no part to give up, which ends the loop.
   for moves in 0..last + 1 {
     invariant at <= last - moves
-    invariant @is_valid(candidates), at < movers.size, @holders.size == old @holders.size
-    invariant candidates[movers.key_at(at)].has(part), @holders[part] is none
-    invariant every i in 0..=at { @chosen[movers.key_at(i)] == (old @chosen)[movers.key_at(i)] }
+    invariant @is_valid(puzzle), @meets_all_of(old self), @taken == old @taken
+    invariant puzzle.fits(movers.value_at(at).requirement, part), not @chosen.has(some(part))
+    invariant every i in 0..=at {
+      @chosen[movers.value_at(i).requirement] == (old @chosen)[movers.value_at(i).requirement]
+    }
 
-    part = @give(movers.key_at(at), part) else return
-    at = movers.value_at(at)
+    invariant every i, group in puzzle.required.group_of {
+      movers.has(group) or @chosen[i] == (old @chosen)[i]
+    }
+
+    invariant every other: Size {
+      (other == part or @chosen.has(some(other)))
+        == (other == free or (old @chosen).has(some(other)))
+    }
+
+    mover = movers.value_at(at)
+    part = @give(puzzle, mover.requirement, part) else return
+    at = mover.wanted_by
   }
 }
 
 // No other choice meets more requirements, once every one that lacks a part is stuck.
-proof fn none_meets_more(
-  matching: Matching,
-  candidates: [List<Size>],
-  stuck: Set<Size>,
-  other: [Size?],
-) {
-  require matching.is_valid(candidates), matching.are_stuck(candidates, stuck)
-  require every i, choice in matching.chosen { choice is not none or stuck.has(i) }
-  require is_choice(candidates, other)
+proof fn none_meets_more(matching: Matching, puzzle: Puzzle, stuck: Set<Size>, other: [Size?]) {
+  require matching.is_valid(puzzle), matching.are_stuck(puzzle, stuck)
+  require every i, choice in matching.chosen {
+    choice is not none or stuck.has(puzzle.required.group_of[i])
+  }
+
+  require is_choice(puzzle, other)
   claim met_count(other) <= met_count(matching.chosen)
 
   theirs = met_requirements(other)
   ours = met_requirements(matching.chosen)
 
   // Each requirement that `other` meets has a counterpart that the matching meets.
-  prove every i in theirs { ours.has(counterpart(matching, stuck, other, i)) }
+  prove every i in theirs { ours.has(counterpart(matching, puzzle, stuck, other, i)) }
 
   // No two have the same counterpart, so the matching meets at least as many.
   prove every i in theirs {
     every j in theirs {
-      i == j or counterpart(matching, stuck, other, i) != counterpart(matching, stuck, other, j)
+      i == j
+        or counterpart(matching, puzzle, stuck, other, i)
+          != counterpart(matching, puzzle, stuck, other, j)
     }
   }
 
-  pigeonhole(theirs, i => counterpart(matching, stuck, other, i), ours)
+  pigeonhole(theirs, i => counterpart(matching, puzzle, stuck, other, i), ours)
 }
 
 spec fn met_requirements(chosen: [Size?]) -> [Int] {
@@ -260,13 +402,17 @@ spec fn met_requirements(chosen: [Size?]) -> [Int] {
 
 // For a stuck requirement, that's the holder of the part which `other` gives it. Any other
 // requirement is its own counterpart.
-spec fn counterpart(matching: Matching, stuck: Set<Size>, other: [Size?], requirement: Int) -> Int {
-  if 0 <= requirement < other.size
-      and Size.of(requirement) is some(key)
-      and stuck.has(key)
-      and other[requirement] is some(part)
-      and part < matching.holders.size
-      and matching.holders[part] is some(holder) {
+spec fn counterpart(
+  matching: Matching,
+  puzzle: Puzzle,
+  stuck: Set<Size>,
+  other: [Size?],
+  requirement: Int,
+) -> Int {
+  if puzzle.required.group_of.get(requirement) is some(group)
+      and stuck.has(group)
+      and requirement < other.size
+      and matching.chosen.find(other[requirement]) is some(holder) {
     holder
   } else {
     requirement

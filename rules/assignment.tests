@@ -1,4 +1,9 @@
-fn assigned(candidates: [List<Size>]) -> List<Size?> { assign(candidates, 4, (_, _) => false) }
+// Each requirement and each part has a number of its own.
+fn assigned(candidates: [List<Size>]) -> List<Size?> {
+  required = Groups(List.filled_by(candidates.size, i => "R{i}"))
+  installed = Groups(["A", "B", "C", "D"])
+  assign(Puzzle { required, installed, candidates })
+}
 
 test "a part meets only one requirement, and the earlier one has it" {
   expect assigned([[0], [0]]) == [0, none]
@@ -14,7 +19,15 @@ test "a requirement that can't be met doesn't stop a later one" {
 }
 
 test "an exact part goes to its own requirement first" {
-  expect assign([[0], [0]], 1, (requirement, _) => requirement == 1) == [none, 0]
+  required = Groups(["A", "B"])
+  installed = Groups(["B"])
+  expect assign(Puzzle { required, installed, candidates: [[0], [0]] }) == [none, 0]
+}
+
+test "only as many copies move as have to" {
+  required = Groups(["A", "A", "B"])
+  installed = Groups(["C", "D", "C", "D"])
+  expect assign(Puzzle { required, installed, candidates: [[0, 1], [0]] }) == [1, 2, 0]
 }
 
 expect assigned([]).is_empty()
@@ -36,6 +49,8 @@ fn most_met(candidates: [List<Size>], taken: [Size]) -> Int {
 
 test "as many requirements are met as by trying every choice" (drawn: Candidates) {
   candidates = drawn.map(parts => parts.map(part => Size(part)))
-  chosen = assign(candidates, 6, (requirement, part) => requirement == part)
+  required = Groups(List.filled_by(candidates.size, i => "P{i}"))
+  installed = Groups(List.filled_by(6, i => "P{i}"))
+  chosen = assign(Puzzle { required, installed, candidates })
   expect chosen.count(choice => choice is not none) == most_met(candidates, [])
 }

@@ -1,9 +1,10 @@
 // Matches a directive's required parts with the parts on one assembly.
 
-import ./assignment { assign, is_choice, met_count }
+import ./assignment { Puzzle, assign, is_choice, met_count }
 import ./chains {
   StandIns, chain_ends_at_stand_in, chain_moves_forward, is_chain, is_shortest, only_moves_forward,
 }
+import ./groups { Groups }
 import ./replacements { Replacements }
 import ./report { Chain, Finding }
 
@@ -11,8 +12,10 @@ import ./report { Chain, Finding }
 pub type Directive {
   pub readonly required: List<Text>,
   pub readonly source: ProofOnly<Replacements>,
+  groups: Groups,
   stand_ins: Map<Text, StandIns>,
 }
+  claim @groups.parts == @required
   claim every part in @required { @stand_ins.has(part) }
   claim every part, found in @stand_ins {
     found.required == part and identical(found.source, @source)
@@ -27,7 +30,7 @@ pub fn Directive.new(required: [Text], replacements: Replacements) -> Directive 
     if not stand_ins.has(part) { stand_ins[part] = StandIns.find(replacements, part) }
   }
 
-  Directive { required, source: proof_only(replacements), stand_ins }
+  Directive { required, source: proof_only(replacements), groups: Groups(required), stand_ins }
 }
 
 // Says that a chain leads from a required part to an installed one.
@@ -132,46 +135,19 @@ pub fn Directive.findings(self, installed: [Text]) -> List<Finding> {
   claim are_complete(@source, @required, installed, result)
   claim miss_fewest(@source, @required, installed, result)
 
-  candidates = @required.map(part => @candidates(part, installed))
-  chosen = assign(candidates, installed.size, (i, position) => @required[i] == installed[position])
+  chosen = @choose(Groups(installed))
   var findings = List<Finding>()
   for i, part in @required {
     invariant findings.size == i and are_sound(@source, @required[..i], installed, findings)
+    invariant every j in 0..i { position_of(findings[j]) == chosen[j] }
 
     findings.push(@finding(part, installed, chosen[i]))
   }
 
-  // Any other choice of chains would have been a choice among the candidates.
-  prove findings.count(finding => finding is :met(_)) == met_count(chosen)
-  prove every chains: List<Chain?> {
-    if partly_satisfy(@source, @required, installed, chains) {
-      chains.count(chain => chain is not none) <= met_count(chosen)
-    }
-  } by {
-    other = chains.map(chain => chain?.position)
-    prove is_choice(candidates, other)
-  }
-
-  prove every chains: List<Chain> {
-    if satisfy(@source, @required, installed, chains) {
-      every choice in chosen { choice is not none }
-    }
-  } by {
-    other = chains.map(chain => some(chain.position))
-    prove is_choice(candidates, other) and met_count(other) == chosen.size
-  }
-
   // What's known about the positions carries over to the findings.
+  prove findings.count(finding => finding is :met(_)) == met_count(chosen)
   prove every choice in chosen {
     if choice is some(position) { is_used(findings, position) }
-  }
-
-  prove every i, finding in findings {
-    if finding is :missing(part) {
-      chosen[i] is none
-        and part == @required[i]
-        and every position in candidates[i] { is_used(findings, position) }
-    }
   }
 
   findings
@@ -181,34 +157,119 @@ spec fn position_of(finding: Finding) -> Size? {
   if finding is :met(chain) { chain.position } else { none }
 }
 
-// Returns the positions of the installed parts that could meet a requirement.
-fn Directive.candidates(self, part: Str, installed: [Text]) -> List<Size> {
-  proved require @stand_ins.has(part)
-  claim every position in result {
-    position < installed.size and @stand_ins[part].has(installed[position])
+// Returns the position of the installed part that's to meet each requirement.
+fn Directive.choose(self, installed: Groups) -> List<Size?> {
+  claim result.size == @required.size and every i, choice in result {
+    if choice is some(position) {
+      position < installed.parts.size
+        and @stand_ins[@required[i]].has(installed.parts[position])
+        and every j in 0..i { result[j] != choice }
+    }
   }
 
-  claim every chain: Chain {
-    if meets(@source, part, installed, chain) { result.has(chain.position) }
+  claim every i, choice in result {
+    every chain: Chain {
+      if choice is none and meets(@source, @required[i], installed.parts, chain) {
+        result.has(some(chain.position))
+      }
+    }
   }
 
-  stand_ins = @stand_ins[part]
-  var positions = List<Size>()
-  for position, other in installed {
-    invariant every i in 0..position {
-      if stand_ins.has(installed[i]) { positions.has(i) }
+  claim every chains: List<Chain?> {
+    if partly_satisfy(@source, @required, installed.parts, chains) {
+      chains.count(chain => chain is not none) <= met_count(result)
+    }
+  }
+
+  claim every chains: List<Chain> {
+    if satisfy(@source, @required, installed.parts, chains) {
+      every choice in result { choice is not none }
+    }
+  }
+
+  candidates = @candidates(installed)
+  puzzle = Puzzle { required: @groups, installed, candidates }
+  prove every i, part in @required {
+    every position, other in installed.parts {
+      puzzle.fits(i, position) == @stand_ins[part].has(other)
+    }
+  }
+
+  prove every i in 0..@required.size {
+    every chain: Chain {
+      if meets(@source, @required[i], installed.parts, chain) { puzzle.fits(i, chain.position) }
+    }
+  } by {
+    chain_ends_at_stand_in(@stand_ins[@required[i]], chain.parts, installed.parts[chain.position])
+  }
+
+  chosen = assign(puzzle)
+
+  // Any other choice of chains would have been a choice among the candidates.
+  prove every chains: List<Chain?> {
+    if partly_satisfy(@source, @required, installed.parts, chains) {
+      chains.count(chain => chain is not none) <= met_count(chosen)
+    }
+  } by {
+    other = chains.map(chain => chain?.position)
+    prove is_choice(puzzle, other)
+  }
+
+  prove every chains: List<Chain> {
+    if satisfy(@source, @required, installed.parts, chains) {
+      every choice in chosen { choice is not none }
+    }
+  } by {
+    other = chains.map(chain => some(chain.position))
+    prove is_choice(puzzle, other) and met_count(other) == chosen.size
+  }
+
+  chosen
+}
+
+// Returns, for each required group, the installed groups whose parts could meet it.
+fn Directive.candidates(self, installed: Groups) -> List<List<Size>> {
+  claim result.size == @groups.members.size and every group, candidates in result {
+    @stand_ins.has(@groups.members.key_at(group))
+      and are_stand_ins(@stand_ins[@groups.members.key_at(group)], installed, candidates)
+  }
+
+  var found = List<List<Size>>()
+  for group in 0..@groups.members.size {
+    invariant found.size == group and every done, candidates in found {
+      @stand_ins.has(@groups.members.key_at(done))
+        and are_stand_ins(@stand_ins[@groups.members.key_at(done)], installed, candidates)
     }
 
-    if stand_ins.has(other) { positions.push(position) }
+    prove @required[@groups.members.value_at(group)[0]] == @groups.members.key_at(group)
+    found.push(stand_ins_among(@stand_ins[@groups.members.key_at(group)], installed))
   }
 
-  prove every chain: Chain {
-    if meets(@source, part, installed, chain) { positions.has(chain.position) }
-  } by {
-    chain_ends_at_stand_in(stand_ins, chain.parts, installed[chain.position])
+  found
+}
+
+spec fn are_stand_ins(stand_ins: StandIns, installed: Groups, groups: [Size]) -> Bool {
+  (every group in groups { group < installed.members.size })
+    and every position, part in installed.parts {
+      groups.has(installed.group_of[position]) == stand_ins.has(part)
+    }
+}
+
+fn stand_ins_among(stand_ins: StandIns, installed: Groups) -> List<Size> {
+  claim are_stand_ins(stand_ins, installed, result)
+
+  var groups = List<Size>()
+  for group in 0..installed.members.size {
+    invariant every other in groups { other < group }
+    invariant every position, part in installed.parts {
+      groups.has(installed.group_of[position])
+        == (installed.group_of[position] < group and stand_ins.has(part))
+    }
+
+    if stand_ins.has(installed.members.key_at(group)) { groups.push(group) }
   }
 
-  positions
+  groups
 }
 
 fn Directive.finding(self, part: Str, installed: [Text], chosen: Size?) -> Finding {
