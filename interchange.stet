@@ -9,6 +9,7 @@ must terminate
 
 import ./rules/catalog { ask, was_answer }
 import ./rules/directive { Directive, are_complete, are_sound, count_no_part_twice, miss_fewest }
+import ./rules/groups { Groups }
 import ./rules/mixing { are_forbidden_pairs, forbidden_pairs, read_restrictions, was_restricted }
 import ./rules/replacements { Replacements, was_listed, was_listed_as_cycle, was_named }
 import ./rules/report
@@ -91,10 +92,11 @@ pub fn check<E>(
       are_forbidden_pairs(restrictions, assemblies[i].installed, reports[i].forbidden_pairs)
     }
 
+    installed = Groups(assembly.installed)
     reports.push(Report {
       assembly: assembly.name,
-      findings: directive.findings(assembly.installed),
-      forbidden_pairs: forbidden_pairs(restrictions, assembly.installed),
+      findings: directive.findings(installed),
+      forbidden_pairs: forbidden_pairs(restrictions, installed),
     })
   }
 

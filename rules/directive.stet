@@ -130,15 +130,15 @@ spec fn is_used(findings: [Finding], position: Size) -> Bool {
   any finding in findings { finding is :met(chain) and chain.position == position }
 }
 
-pub fn Directive.findings(self, installed: [Text]) -> List<Finding> {
-  claim are_sound(@source, @required, installed, result), count_no_part_twice(result)
-  claim are_complete(@source, @required, installed, result)
-  claim miss_fewest(@source, @required, installed, result)
+pub fn Directive.findings(self, installed: Groups) -> List<Finding> {
+  claim are_sound(@source, @required, installed.parts, result), count_no_part_twice(result)
+  claim are_complete(@source, @required, installed.parts, result)
+  claim miss_fewest(@source, @required, installed.parts, result)
 
-  chosen = @choose(Groups(installed))
+  chosen = @choose(installed)
   var findings = List<Finding>()
   for i, part in @required {
-    invariant findings.size == i and are_sound(@source, @required[..i], installed, findings)
+    invariant findings.size == i and are_sound(@source, @required[..i], installed.parts, findings)
     invariant every j in 0..i { position_of(findings[j]) == chosen[j] }
 
     findings.push(@finding(part, installed, chosen[i]))
@@ -272,16 +272,16 @@ fn stand_ins_among(stand_ins: StandIns, installed: Groups) -> List<Size> {
   groups
 }
 
-fn Directive.finding(self, part: Str, installed: [Text], chosen: Size?) -> Finding {
+fn Directive.finding(self, part: Str, installed: Groups, chosen: Size?) -> Finding {
   proved require @stand_ins.has(part)
   proved require if chosen is some(position) {
-    position < installed.size and @stand_ins[part].has(installed[position])
+    position < installed.parts.size and @stand_ins[part].has(installed.parts[position])
   }
 
-  claim position_of(result) == chosen, are_sound(@source, [part], installed, [result])
+  claim position_of(result) == chosen, are_sound(@source, [part], installed.parts, [result])
 
   position = chosen else return :missing(part)
-  parts = @stand_ins[part].chain_to(installed[position])
-  proof chain_moves_forward(@source, parts, part, installed[position])
+  parts = @stand_ins[part].chain_to(installed.part_at(position))
+  proof chain_moves_forward(@source, parts, part, installed.parts[position])
   :met(Chain { parts, position })
 }

@@ -44,3 +44,10 @@ pub fn Groups.new(parts: [Text]) -> Groups {
 
   Groups { parts: proof_only(parts), members, group_of }
 }
+
+pub fn Groups.part_at(self, position: Size) -> Str {
+  proved require position < @parts.size
+  claim result == @parts[position]
+
+  @members.key_at(@group_of[position])
+}

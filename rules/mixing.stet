@@ -1,6 +1,7 @@
 // Finds the pairs of parts that may not be mixed on one assembly.
 
 import ./catalog { Entry, ask }
+import ./groups { Groups }
 
 // Two installed parts that may not share an assembly. `first` never sorts after `second`.
 pub data ForbiddenPair { first: Text, second: Text }
@@ -106,41 +107,34 @@ pub spec fn are_forbidden_pairs(
 }
 
 // Returns each forbidden pair once, however many of its parts are installed.
-pub fn forbidden_pairs(restrictions: Restrictions, installed: [Text]) -> List<ForbiddenPair> {
-  proved require every part in installed { restrictions.has(part) }
-  claim are_forbidden_pairs(restrictions, installed, result)
+pub fn forbidden_pairs(restrictions: Restrictions, installed: Groups) -> List<ForbiddenPair> {
+  proved require every part in installed.parts { restrictions.has(part) }
+  claim are_forbidden_pairs(restrictions, installed.parts, result)
 
-  positions = last_positions(installed)
   var pairs = Set<ForbiddenPair>()
-  for at, part in installed {
+  for group in 0..installed.members.size {
     invariant every pair in pairs {
-      is_forbidden(restrictions, installed, pair) and pair.first <= pair.second
+      is_forbidden(restrictions, installed.parts, pair) and pair.first <= pair.second
     }
 
-    invariant every i in 0..at {
-      every other in restrictions[installed[i]] {
-        if positions.get(other) is some(j) and j != i { pairs.has(pair_of(installed[i], other)) }
-      }
-    }
+    invariant has_pairs_before(restrictions, installed, group, pairs)
 
+    part = installed.members.key_at(group)
+    first = installed.members.value_at(group)[0]
+    prove installed.parts[first] == part
     for done, other in restrictions[part] {
       invariant every pair in pairs {
-        is_forbidden(restrictions, installed, pair) and pair.first <= pair.second
+        is_forbidden(restrictions, installed.parts, pair) and pair.first <= pair.second
       }
 
-      invariant every i in 0..at {
-        every other in restrictions[installed[i]] {
-          if positions.get(other) is some(j) and j != i { pairs.has(pair_of(installed[i], other)) }
-        }
-      }
-
-      invariant every other in restrictions[part][..done] {
-        if positions.get(other) is some(j) and j != at { pairs.has(pair_of(part, other)) }
+      invariant has_pairs_before(restrictions, installed, group, pairs)
+      invariant every earlier in restrictions[part][..done] {
+        if are_both_installed(installed, part, earlier) { pairs.has(pair_of(part, earlier)) }
       }
 
       // A part that's incompatible with itself needs a second copy to form a pair.
-      if positions.get(other) is some(position) and position != at {
-        prove forbids(restrictions, installed, at, position)
+      if installed.members.get(other) is some(copies) and (other != part or copies.size > 1) {
+        prove forbids(restrictions, installed.parts, first, copies[copies.size - 1])
         pairs.add(pair_of(part, other))
       }
     }
@@ -149,15 +143,28 @@ pub fn forbidden_pairs(restrictions: Restrictions, installed: [Text]) -> List<Fo
   pairs.into_list()
 }
 
-fn pair_of(a: Str, b: Str) -> ForbiddenPair {
-  if a <= b { ForbiddenPair { first: a, second: b } } else { ForbiddenPair { first: b, second: a } }
+spec fn are_both_installed(installed: Groups, a: Str, b: Str) -> Bool {
+  any i, first in installed.parts {
+    any j, second in installed.parts { i != j and first == a and second == b }
+  }
 }
 
-fn last_positions(parts: [Text]) -> Map<Text, Size> {
-  claim every part in parts { result.has(part) }
-  claim every part, at in result { at < parts.size and parts[at] == part }
+// The pairs include all that the entries of the first `count` groups forbid.
+spec fn has_pairs_before(
+  restrictions: Restrictions,
+  installed: Groups,
+  count: Int,
+  pairs: Set<ForbiddenPair>,
+) -> Bool {
+  every i, part in installed.parts {
+    every j, other in installed.parts {
+      if installed.group_of[i] < count and forbids(restrictions, installed.parts, i, j) {
+        pairs.has(pair_of(part, other))
+      }
+    }
+  }
+}
 
-  var positions = Map<Text, Size>()
-  for at, part in parts { positions[part] = at }
-  positions
+fn pair_of(a: Str, b: Str) -> ForbiddenPair {
+  if a <= b { ForbiddenPair { first: a, second: b } } else { ForbiddenPair { first: b, second: a } }
 }

@@ -3,7 +3,7 @@ import ./samples { Sample }
 fn pairs(installed: [Text], restrictions: [(Str, Str)]) -> List<Text> {
   sample = Sample([], restrictions)
   found = read_restrictions(Set.of(installed), Map(), part => sample.entry(part))
-  forbidden_pairs(found, installed).map(pair => "{pair.first}+{pair.second}")
+  forbidden_pairs(found, Groups(installed)).map(pair => "{pair.first}+{pair.second}")
 }
 
 test "a pair is forbidden whichever entry lists it, and in either order" {
