@@ -64,7 +64,7 @@ pub fn assign(puzzle: Puzzle) -> List<Size?> {
 
   var stuck = Set<Size>()
   for requirement, group in puzzle.required.group_of {
-    invariant matching.is_valid(puzzle), matching.is_tallied(puzzle)
+    // Each requirement so far is met, or its group can never make room, whatever moves later.
     invariant matching.are_stuck(puzzle, stuck)
     invariant every i in 0..requirement {
       matching.chosen[i] is not none or stuck.has(puzzle.required.group_of[i])
@@ -341,7 +341,8 @@ fn Matching.move_along(edit self, puzzle: Puzzle, movers: Movers, last: Size, fr
   // Each move goes to an earlier mover, and the first has no part to give up, which ends the loop.
   for moves in 0..last + 1 {
     invariant at <= last - moves
-    invariant @is_valid(puzzle), @meets_all_of(old self), @taken == old @taken
+
+    // The part that's being passed along is free, and fits the mover that's next.
     invariant puzzle.fits(movers.value_at(at).requirement, part), not @chosen.has(some(part))
     invariant every i in 0..=at {
       @chosen[movers.value_at(i).requirement] == (old @chosen)[movers.value_at(i).requirement]

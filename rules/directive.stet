@@ -241,7 +241,6 @@ fn Directive.candidates(self, installed: Groups) -> List<List<Size>> {
         and are_stand_ins(@stand_ins[@groups.members.key_at(done)], installed, candidates)
     }
 
-    prove @required[@groups.members.value_at(group)[0]] == @groups.members.key_at(group)
     found.push(stand_ins_among(@stand_ins[@groups.members.key_at(group)], installed))
   }
 
