@@ -6,11 +6,15 @@ Add it to your project with `stet add PATH/TO/THIS/FOLDER parts/interchange`. Th
 ```stet
 import parts/interchange { Assembly, Entry }
 
+type UnknownPart { part: Text }
+
 fn main() {
   var catalog = Map<Text, Entry>()
   catalog["PUMP-1"] = Entry { replaced_by: ["PUMP-2"] }
   catalog["PUMP-2"] = Entry { replaced_by: ["PUMP-3"] }
   catalog["PUMP-3"] = Entry { incompatible_with: ["SEAL-1"] }
+  catalog["SEAL-1"] = Entry {}
+  catalog["SEAL-2"] = Entry {}
 
   fleet = [
     Assembly { name: "left", installed: ["PUMP-3", "SEAL-2"] },
@@ -18,7 +22,9 @@ fn main() {
     Assembly { name: "spare", installed: ["SEAL-1"] },
   ]
 
-  reports = interchange.check(["PUMP-1"], fleet, part => catalog.get(part) else Entry {})
+  // A mistyped number would have no restrictions, so the lookup fails for a part it doesn't know.
+  reports =
+    interchange.check(["PUMP-1"], fleet, part => catalog.get(part) else fail UnknownPart { part })
   for report in reports { Console.print("{report}") }
 }
 ```
@@ -42,7 +48,7 @@ demo/main.stet is a longer example, which also handles a cycle. Build it with `s
 
 - **Each required part needs an installed part of its own.** To require two of a part, list it twice. A part meets a requirement for its own number first, and the rest are shared out so that as few as possible are missing.
 - **The lookup** returns a part's `Entry`: the newer parts that it's `replaced_by`, and the parts that it's `incompatible_with`. Either part's entry can forbid a pair, and it counts even if the directive names neither. The lookup may read a file or a database, but the compiler refuses one that writes to them, or changes a variable outside it. However large the fleet, it's asked about each part at most once.
-- **Part numbers are compared exactly,** so `seal-1` isn't `SEAL-1`, and has none of its restrictions. If your catalog lists every valid part, have the lookup fail for an unknown one, in place of returning `Entry {}`.
+- **Part numbers are compared exactly,** so `seal-1` isn't `SEAL-1`, and has none of its restrictions. So have the lookup fail for an unknown part, as above. If it returns `Entry {}`, a mistyped part can hide a forbidden pair. A mistyped number in `incompatible_with` hides one too, and is never looked up, so check those as you load the catalog.
 - **It fails** with your lookup's own failure, or with a `Cycle` if a required part's replacements lead into one. Then there are no reports.
 
 | In a `Report` | What it is |

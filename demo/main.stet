@@ -4,12 +4,12 @@ import interchange { Assembly, Cycle, Entry }
 
 const required: List<Text> = ["PUMP-200", "SEAL-10"]
 
+// A mistyped number would have no restrictions, so the lookup fails for a part it doesn't know.
+type UnknownPart { part: Text }
+
 fn print_reports(catalog: Map<Text, Entry>, fleet: [Assembly]) {
-  reports = interchange.check(
-    required,
-    fleet,
-    part => catalog.get(part) else Entry {},
-  ) catch Cycle(cycle) {
+  reports = interchange.check(required, fleet, part => catalog.get(part)
+      else fail UnknownPart { part }) catch Cycle(cycle) {
     Console.print("No verdicts, because {cycle}")
     return
   }
@@ -24,6 +24,7 @@ fn main() {
   catalog["PUMP-300"] = Entry { replaced_by: ["PUMP-400"] }
   catalog["PUMP-400"] = Entry { incompatible_with: ["SEAL-10"] }
   catalog["SEAL-10"] = Entry { replaced_by: ["SEAL-11"] }
+  catalog["SEAL-11"] = Entry {}
 
   fleet = [
     Assembly { name: "Left wing", installed: ["PUMP-400", "SEAL-11"] },
