@@ -59,7 +59,7 @@ demo/main.stet is a longer example, which also handles a cycle. Build it with `s
 | `missing_parts()` | Just the missing ones |
 | `forbidden_pairs` | Each pair once, as `first` and `second` |
 
-Checking 20,000 assemblies of 200 parts against 20 required parts takes about a second. An assembly's time usually grows as its parts times the required parts.
+Checking 20,000 assemblies of 200 parts against 20 required parts takes a little over a second. Copies of a part are cheap, so an assembly of 400,000 rivets takes a fraction of a second. What costs more is different part numbers: an assembly's time usually grows as its numbers times the required ones. It grows faster if thousands of them can stand in for each other, and 2,000 in one line of replacements can take several seconds.
 
 ## What's proved
 "The catalog" here means the answers that your lookup gave during the call. It's never asked about a part twice, so there's just one answer for each. Whenever `check` returns reports:
@@ -85,7 +85,7 @@ And for every call:
 - Nothing is proved about time or memory.
 
 ## What the compiler checks
-Checking never changes the catalog. The package uses no file or other port of its own, and the compiler refuses a lookup that edits a variable, writes a file or calls an operation that isn't `readonly`. test/readonly_lookup.sh tries all three. If a host provides your `readonly` operation, the compiler takes its word for that.
+Checking never changes the catalog. The package uses no file or other port of its own, and the compiler refuses a lookup that edits a variable, writes a file or calls an operation that isn't `readonly`. test/readonly_lookup.sh tries all three. If a host provides your `readonly` operation, the compiler takes its word for that. In a web page, Stet's `readonly` stops less, and allows a plain request (`stet doc 16.3`).
 
 ## What's only tested
 - That a part meets a requirement for its own number first, the order of `missing_parts()`, and the printed text. These are tried on random directives of up to 40 parts (tests/wide.tests).
@@ -93,3 +93,4 @@ Checking never changes the catalog. The package uses no file or other port of it
 - That the claims say what was meant. Reports are compared with a model that tries every possibility on five part numbers, even when each question gets a new answer (tests/model.tests).
 - That `stet add` warns of no panic or endless loop (slow/added_to_a_project.sh). That takes a minute on a new machine, so it's run by hand, from this folder.
 - Large inputs, such as a catalog with 500,000 parts in one line of replacements (test/large.stet).
+- That thousands of copies of each part, in any order, fit within limits on time and memory (test/many_copies.stet).
