@@ -6,7 +6,7 @@ Add it to your project with `stet add PATH/TO/THIS/FOLDER parts/interchange`. Th
 ```stet
 import parts/interchange { Assembly, Entry }
 
-type UnknownPart { part: Text }
+data UnknownPart { part: Text }
 
 fn main() {
   var catalog = Map<Text, Entry>()

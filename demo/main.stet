@@ -5,7 +5,7 @@ import interchange { Assembly, Cycle, Entry }
 const required: List<Text> = ["PUMP-200", "SEAL-10"]
 
 // A mistyped number would have no restrictions, so the lookup fails for a part it doesn't know.
-type UnknownPart { part: Text }
+data UnknownPart { part: Text }
 
 fn print_reports(catalog: Map<Text, Entry>, fleet: [Assembly]) {
   reports = interchange.check(required, fleet, part => catalog.get(part)
