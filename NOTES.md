@@ -1,25 +1,36 @@
 # Notes
 
 ## Open questions about the spec
-- **May one installed part satisfy two required parts?** We say no, as the safer answer: each required part needs an installed part of its own, and a number that is listed twice needs two. So an assembly in which one new part does the work of two old ones is reported as missing a part.
-- **How much does a cycle spoil?** If the replacements of a required part lead into a cycle, nobody can tell which of those parts is newer. So the whole check fails with that cycle, even for assemblies that hold the required part itself.
-- **Should a cycle that no required part leads to be reported?** We say no, though the spec says just "a cycle in the catalog". If X and Y replace each other and both are installed, their entries are read, and the assembly can still be compliant with no word of the cycle. No verdict depends on such a cycle. Failing on it would let one bad entry for an unrelated bolt hold up a whole fleet.
-- **Does a newer part inherit the mixing restrictions of the part that it replaces?** We say no. Only the pairs that the catalog lists are forbidden. So if PUMP-1 may not be mixed with SEAL-1, its replacement PUMP-2 may be, unless that pair is listed too.
-- **Should part numbers be checked?** We compare them exactly, and leave unknown ones to the lookup. A mistyped number in `incompatible_with` is never looked up, so it forbids nothing. Looking those up too would catch it, but would take more questions, and fail on a restriction about a part that has left the catalog.
-- **May the catalog change while a check runs?** We allow it, and keep the first answer for each part. Different parts may still be read before and after an edit, which only the caller can prevent, by reading from a snapshot. Without one, an edit that moves a restriction from one part's entry to the other's can hide the pair.
+None.
 
 ## Rules that must always hold
-1. An assembly is compliant only if every required part is installed, or a replacement for it is, and no installed part is counted twice.
+These hold for `check` and for `check_directives`. For the second, the required parts are those of one option of a directive that applies.
+
+1. An assembly is compliant only if every required part is installed, or a replacement for it is, and no installed part is counted twice for one directive.
 2. A chain never steps from a newer part back to an older one.
 3. Every step in a chain is an entry in the catalog.
-4. A cycle in the catalog is never followed, and is reported if a required part leads to it.
+4. A cycle in the catalog is never followed. It's reported if a required part leads to it, or a part under "applies to" or in any option of any directive.
 5. An assembly is compliant only if none of its installed parts form a forbidden pair.
-6. An assembly that meets the directive is never refused.
+6. An assembly that meets every directive that applies to it, and has no forbidden pair, is never refused.
 7. Checking never changes the catalog.
-8. A check uses one entry for each part, even if the catalog changes while it runs.
+8. A call uses one entry for each part, even if the catalog changes while it runs.
+9. An assembly is never compliant while it holds a part that a directive which applies to it calls unsafe.
+10. A directive is called not applicable only if the assembly holds none of the parts that it applies to, and no replacement for one.
 
 ## Other rules
+The owner has settled these six:
+- Each required part needs an installed part of its own, and a number that is listed twice needs two. So an assembly in which one new part does the work of two old ones is missing a part.
+- A cycle that's reported fails the whole call, even for assemblies that hold the required part itself.
+- Any other cycle isn't reported, even if its parts are installed or are called unsafe. No verdict depends on it.
+- A newer part doesn't inherit the mixing restrictions of the part that it replaces. Only the pairs that the catalog lists are forbidden.
+- Part numbers are compared exactly, and unknown ones are left to the lookup. A number in `incompatible_with` isn't looked up, so a mistyped one forbids nothing.
+- The catalog may change during a call, which keeps the first answer for each part. A caller who needs all the entries to be from one moment has to read from a snapshot.
+
+And also:
 - A part that the catalog lists as its own replacement is a cycle, and so are two parts that replace each other.
 - A part that is listed as incompatible with itself may be installed once, but not twice.
-- If several installed parts would serve equally well, a report may name any of them.
-- A directive that requires no parts is met by any assembly that has no forbidden pair.
+- If several installed parts would serve equally well, a report or a status may name any of them.
+- With no required parts, `check` passes any assembly that has no forbidden pair.
+- An option with no parts has nothing missing, so the directive's other options needn't be met.
+- Two directives may have the same name, and each gets its own line.
+- If a call could fail in several ways, such as a cycle and an unknown part, it fails with the first that it meets.
