@@ -8,7 +8,9 @@ must only panic explicitly
 must terminate
 
 import ./rules/catalog { ask, was_answer }
-import ./rules/directive { Directive, are_complete, are_sound, count_no_part_twice, miss_fewest }
+import ./rules/requirements {
+  Requirements, are_complete, are_sound, count_no_part_twice, miss_fewest,
+}
 import ./rules/groups { Groups }
 import ./rules/mixing { are_forbidden_pairs, forbidden_pairs, read_restrictions, was_restricted }
 import ./rules/replacements { Replacements, was_listed, was_listed_as_cycle, was_named }
@@ -78,14 +80,14 @@ pub fn check<E>(
   }
 
   replacements = Replacements.read(required, lookup)
-  directive = Directive(required, replacements)
+  requirements = Requirements(required, replacements)
   restrictions = read_restrictions(installed_parts(assemblies), replacements.entries, lookup)
   var reports = List<Report>()
   for done, assembly in assemblies {
     invariant reports.size == done
     invariant every i in 0..done { reports[i].assembly == assemblies[i].name }
     invariant every i in 0..done {
-      has_right_findings(directive.source, required, assemblies[i].installed, reports[i])
+      has_right_findings(requirements.source, required, assemblies[i].installed, reports[i])
     }
 
     invariant every i in 0..done {
@@ -95,7 +97,7 @@ pub fn check<E>(
     installed = Groups(assembly.installed)
     reports.push(Report {
       assembly: assembly.name,
-      findings: directive.findings(installed),
+      findings: requirements.findings(installed),
       forbidden_pairs: forbidden_pairs(restrictions, installed),
     })
   }

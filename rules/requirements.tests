@@ -2,8 +2,8 @@ import ./samples { Sample }
 
 fn found(required: [Text], installed: [Text], replacements: [(Str, Str)]) -> List<Text> {
   sample = Sample(replacements)
-  directive = Directive(required, Replacements.read(required, part => sample.entry(part)))
-  directive.findings(Groups(installed)).map(finding => match finding {
+  requirements = Requirements(required, Replacements.read(required, part => sample.entry(part)))
+  requirements.findings(Groups(installed)).map(finding => match finding {
     :met(chain) => "{chain.parts.join(">")} at {chain.position}"
     :missing(part) => "no {part}"
   })

@@ -1,4 +1,4 @@
-// Matches a directive's required parts with the parts on one assembly.
+// Matches a list of required parts with the parts on one assembly.
 
 import ./assignment { Puzzle, assign, is_choice, met_count }
 import ./chains {
@@ -9,7 +9,7 @@ import ./replacements { Replacements }
 import ./report { Chain, Finding }
 
 // The stand-ins for each required part. They're found once, and serve for every assembly.
-pub type Directive {
+pub type Requirements {
   pub readonly required: List<Text>,
   pub readonly source: ProofOnly<Replacements>,
   groups: Groups,
@@ -21,7 +21,7 @@ pub type Directive {
     found.required == part and identical(found.source, @source)
   }
 
-pub fn Directive.new(required: [Text], replacements: Replacements) -> Directive {
+pub fn Requirements.new(required: [Text], replacements: Replacements) -> Requirements {
   proved require every part in required { replacements.entries.has(part) }
   claim result.required == required and identical(result.source, replacements)
 
@@ -30,7 +30,7 @@ pub fn Directive.new(required: [Text], replacements: Replacements) -> Directive 
     if not stand_ins.has(part) { stand_ins[part] = StandIns.find(replacements, part) }
   }
 
-  Directive { required, source: proof_only(replacements), groups: Groups(required), stand_ins }
+  Requirements { required, source: proof_only(replacements), groups: Groups(required), stand_ins }
 }
 
 // Says that a chain leads from a required part to an installed one.
@@ -130,7 +130,7 @@ spec fn is_used(findings: [Finding], position: Size) -> Bool {
   any finding in findings { finding is :met(chain) and chain.position == position }
 }
 
-pub fn Directive.findings(self, installed: Groups) -> List<Finding> {
+pub fn Requirements.findings(self, installed: Groups) -> List<Finding> {
   claim are_sound(@source, @required, installed.parts, result), count_no_part_twice(result)
   claim are_complete(@source, @required, installed.parts, result)
   claim miss_fewest(@source, @required, installed.parts, result)
@@ -158,7 +158,7 @@ spec fn position_of(finding: Finding) -> Size? {
 }
 
 // Returns the position of the installed part that's to meet each requirement.
-fn Directive.choose(self, installed: Groups) -> List<Size?> {
+fn Requirements.choose(self, installed: Groups) -> List<Size?> {
   claim result.size == @required.size and every i, choice in result {
     if choice is some(position) {
       position < installed.parts.size
@@ -228,7 +228,7 @@ fn Directive.choose(self, installed: Groups) -> List<Size?> {
 }
 
 // Returns, for each required group, the installed groups whose parts could meet it.
-fn Directive.candidates(self, installed: Groups) -> List<List<Size>> {
+fn Requirements.candidates(self, installed: Groups) -> List<List<Size>> {
   claim result.size == @groups.members.size and every group, candidates in result {
     @stand_ins.has(@groups.members.key_at(group))
       and are_stand_ins(@stand_ins[@groups.members.key_at(group)], installed, candidates)
@@ -271,7 +271,7 @@ fn stand_ins_among(stand_ins: StandIns, installed: Groups) -> List<Size> {
   groups
 }
 
-fn Directive.finding(self, part: Str, installed: Groups, chosen: Size?) -> Finding {
+fn Requirements.finding(self, part: Str, installed: Groups, chosen: Size?) -> Finding {
   proved require @stand_ins.has(part)
   proved require if chosen is some(position) {
     position < installed.parts.size and @stand_ins[part].has(installed.parts[position])
