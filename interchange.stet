@@ -97,7 +97,7 @@ pub fn check<E>(
     installed = Groups(assembly.installed)
     reports.push(Report {
       assembly: assembly.name,
-      findings: requirements.findings(installed),
+      findings: requirements.findings(installed, unsafe: Groups([])),
       forbidden_pairs: forbidden_pairs(restrictions, installed),
     })
   }
@@ -131,10 +131,10 @@ spec fn has_right_findings(
   installed: [Text],
   report: Report,
 ) -> Bool {
-  are_sound(replacements, required, installed, report.findings)
+  are_sound(replacements, required, installed, [], report.findings)
     and count_no_part_twice(report.findings)
-    and are_complete(replacements, required, installed, report.findings)
-    and miss_fewest(replacements, required, installed, report.findings)
+    and are_complete(replacements, required, installed, [], report.findings)
+    and miss_fewest(replacements, required, installed, [], report.findings)
 }
 
 // Each required part leads to an installed part of its own, by steps that the lookup listed.

@@ -45,6 +45,12 @@ pub fn Groups.new(parts: [Text]) -> Groups {
   Groups { parts: proof_only(parts), members, group_of }
 }
 
+pub fn Groups.has(self, part: Str) -> Bool {
+  claim result == @parts.has(part)
+
+  @members.has(part)
+}
+
 pub fn Groups.part_at(self, position: Size) -> Str {
   proved require position < @parts.size
   claim result == @parts[position]

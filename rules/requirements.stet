@@ -33,9 +33,16 @@ pub fn Requirements.new(required: [Text], replacements: Replacements) -> Require
   Requirements { required, source: proof_only(replacements), groups: Groups(required), stand_ins }
 }
 
-// Says that a chain leads from a required part to an installed one.
-pub spec fn meets(replacements: Replacements, part: Str, installed: [Text], chain: Chain) -> Bool {
+// Says that a chain leads from a required part to an installed one that isn't unsafe.
+pub spec fn meets(
+  replacements: Replacements,
+  part: Str,
+  installed: [Text],
+  unsafe: [Text],
+  chain: Chain,
+) -> Bool {
   chain.position < installed.size
+    and not unsafe.has(installed[chain.position])
     and is_chain(replacements, chain.parts, part, installed[chain.position])
 }
 
@@ -44,10 +51,13 @@ pub spec fn satisfy(
   replacements: Replacements,
   required: [Text],
   installed: [Text],
+  unsafe: [Text],
   chains: [Chain],
 ) -> Bool {
   chains.size == required.size
-    and (every i in 0..chains.size { meets(replacements, required[i], installed, chains[i]) })
+    and (every i in 0..chains.size {
+      meets(replacements, required[i], installed, unsafe, chains[i])
+    })
     and every i in 0..chains.size {
       every j in 0..i { chains[i].position != chains[j].position }
     }
@@ -59,11 +69,12 @@ pub spec fn are_sound(
   replacements: Replacements,
   required: [Text],
   installed: [Text],
+  unsafe: [Text],
   findings: [Finding],
 ) -> Bool {
   findings.size == required.size and every i, finding in findings {
     match finding {
-      :met(chain) => meets(replacements, required[i], installed, chain)
+      :met(chain) => meets(replacements, required[i], installed, unsafe, chain)
         and only_moves_forward(replacements, chain.parts)
         and is_shortest(replacements, chain.parts, required[i], installed[chain.position])
       :missing(part) => part == required[i]
@@ -85,13 +96,18 @@ pub spec fn are_complete(
   replacements: Replacements,
   required: [Text],
   installed: [Text],
+  unsafe: [Text],
   findings: [Finding],
 ) -> Bool {
   every finding in findings {
     if finding is :missing(part) {
-      (every chains: List<Chain> { not satisfy(replacements, required, installed, chains) })
+      (every chains: List<Chain> {
+        not satisfy(replacements, required, installed, unsafe, chains)
+      })
         and every chain: Chain {
-          if meets(replacements, part, installed, chain) { is_used(findings, chain.position) }
+          if meets(replacements, part, installed, unsafe, chain) {
+            is_used(findings, chain.position)
+          }
         }
     }
   }
@@ -102,11 +118,12 @@ spec fn partly_satisfy(
   replacements: Replacements,
   required: [Text],
   installed: [Text],
+  unsafe: [Text],
   chains: [Chain?],
 ) -> Bool {
   chains.size == required.size and every i in 0..chains.size {
     if chains[i] is some(chain) {
-      meets(replacements, required[i], installed, chain)
+      meets(replacements, required[i], installed, unsafe, chain)
         and every j in 0..i { chains[j]?.position != chain.position }
     }
   }
@@ -117,10 +134,11 @@ pub spec fn miss_fewest(
   replacements: Replacements,
   required: [Text],
   installed: [Text],
+  unsafe: [Text],
   findings: [Finding],
 ) -> Bool {
   every chains: List<Chain?> {
-    if partly_satisfy(replacements, required, installed, chains) {
+    if partly_satisfy(replacements, required, installed, unsafe, chains) {
       chains.count(chain => chain is not none) <= findings.count(finding => finding is :met(_))
     }
   }
@@ -130,18 +148,21 @@ spec fn is_used(findings: [Finding], position: Size) -> Bool {
   any finding in findings { finding is :met(chain) and chain.position == position }
 }
 
-pub fn Requirements.findings(self, installed: Groups) -> List<Finding> {
-  claim are_sound(@source, @required, installed.parts, result), count_no_part_twice(result)
-  claim are_complete(@source, @required, installed.parts, result)
-  claim miss_fewest(@source, @required, installed.parts, result)
+// An unsafe part meets no requirement, but a chain may pass through its number.
+pub fn Requirements.findings(self, installed: Groups, unsafe: Groups) -> List<Finding> {
+  claim are_sound(@source, @required, installed.parts, unsafe.parts, result),
+    count_no_part_twice(result)
+  claim are_complete(@source, @required, installed.parts, unsafe.parts, result)
+  claim miss_fewest(@source, @required, installed.parts, unsafe.parts, result)
 
-  chosen = @choose(installed)
+  chosen = @choose(installed, unsafe)
   var findings = List<Finding>()
   for i, part in @required {
-    invariant findings.size == i and are_sound(@source, @required[..i], installed.parts, findings)
+    invariant findings.size == i
+      and are_sound(@source, @required[..i], installed.parts, unsafe.parts, findings)
     invariant every j in 0..i { position_of(findings[j]) == chosen[j] }
 
-    findings.push(@finding(part, installed, chosen[i]))
+    findings.push(@finding(part, installed, unsafe, chosen[i]))
   }
 
   // What's known about the positions carries over to the findings.
@@ -158,46 +179,48 @@ spec fn position_of(finding: Finding) -> Size? {
 }
 
 // Returns the position of the installed part that's to meet each requirement.
-fn Requirements.choose(self, installed: Groups) -> List<Size?> {
+fn Requirements.choose(self, installed: Groups, unsafe: Groups) -> List<Size?> {
   claim result.size == @required.size and every i, choice in result {
     if choice is some(position) {
       position < installed.parts.size
-        and @stand_ins[@required[i]].has(installed.parts[position])
+        and can_meet(@stand_ins[@required[i]], unsafe, installed.parts[position])
         and every j in 0..i { result[j] != choice }
     }
   }
 
   claim every i, choice in result {
     every chain: Chain {
-      if choice is none and meets(@source, @required[i], installed.parts, chain) {
+      if choice is none and meets(@source, @required[i], installed.parts, unsafe.parts, chain) {
         result.has(some(chain.position))
       }
     }
   }
 
   claim every chains: List<Chain?> {
-    if partly_satisfy(@source, @required, installed.parts, chains) {
+    if partly_satisfy(@source, @required, installed.parts, unsafe.parts, chains) {
       chains.count(chain => chain is not none) <= met_count(result)
     }
   }
 
   claim every chains: List<Chain> {
-    if satisfy(@source, @required, installed.parts, chains) {
+    if satisfy(@source, @required, installed.parts, unsafe.parts, chains) {
       every choice in result { choice is not none }
     }
   }
 
-  candidates = @candidates(installed)
+  candidates = @candidates(installed, unsafe)
   puzzle = Puzzle { required: @groups, installed, candidates }
   prove every i, part in @required {
     every position, other in installed.parts {
-      puzzle.fits(i, position) == @stand_ins[part].has(other)
+      puzzle.fits(i, position) == can_meet(@stand_ins[part], unsafe, other)
     }
   }
 
   prove every i in 0..@required.size {
     every chain: Chain {
-      if meets(@source, @required[i], installed.parts, chain) { puzzle.fits(i, chain.position) }
+      if meets(@source, @required[i], installed.parts, unsafe.parts, chain) {
+        puzzle.fits(i, chain.position)
+      }
     }
   } by {
     chain_ends_at_stand_in(@stand_ins[@required[i]], chain.parts, installed.parts[chain.position])
@@ -207,7 +230,7 @@ fn Requirements.choose(self, installed: Groups) -> List<Size?> {
 
   // Any other choice of chains would have been a choice among the candidates.
   prove every chains: List<Chain?> {
-    if partly_satisfy(@source, @required, installed.parts, chains) {
+    if partly_satisfy(@source, @required, installed.parts, unsafe.parts, chains) {
       chains.count(chain => chain is not none) <= met_count(chosen)
     }
   } by {
@@ -216,7 +239,7 @@ fn Requirements.choose(self, installed: Groups) -> List<Size?> {
   }
 
   prove every chains: List<Chain> {
-    if satisfy(@source, @required, installed.parts, chains) {
+    if satisfy(@source, @required, installed.parts, unsafe.parts, chains) {
       every choice in chosen { choice is not none }
     }
   } by {
@@ -228,23 +251,47 @@ fn Requirements.choose(self, installed: Groups) -> List<Size?> {
 }
 
 // Returns, for each required group, the installed groups whose parts could meet it.
-fn Requirements.candidates(self, installed: Groups) -> List<List<Size>> {
+fn Requirements.candidates(self, installed: Groups, unsafe: Groups) -> List<List<Size>> {
   claim result.size == @groups.members.size and every group, candidates in result {
     @stand_ins.has(@groups.members.key_at(group))
-      and are_stand_ins(@stand_ins[@groups.members.key_at(group)], installed, candidates)
+      and are_candidates(@stand_ins[@groups.members.key_at(group)], installed, unsafe, candidates)
   }
 
   var found = List<List<Size>>()
   for group in 0..@groups.members.size {
     invariant found.size == group and every done, candidates in found {
       @stand_ins.has(@groups.members.key_at(done))
-        and are_stand_ins(@stand_ins[@groups.members.key_at(done)], installed, candidates)
+        and are_candidates(@stand_ins[@groups.members.key_at(done)], installed, unsafe, candidates)
     }
 
-    found.push(stand_ins_among(@stand_ins[@groups.members.key_at(group)], installed))
+    found.push(candidates_among(@stand_ins[@groups.members.key_at(group)], installed, unsafe))
   }
 
   found
+}
+
+spec fn can_meet(stand_ins: StandIns, unsafe: Groups, part: Str) -> Bool {
+  stand_ins.has(part) and not unsafe.parts.has(part)
+}
+
+spec fn are_candidates(
+  stand_ins: StandIns,
+  installed: Groups,
+  unsafe: Groups,
+  groups: [Size],
+) -> Bool {
+  (every group in groups { group < installed.members.size })
+    and every position, part in installed.parts {
+      groups.has(installed.group_of[position]) == can_meet(stand_ins, unsafe, part)
+    }
+}
+
+fn candidates_among(stand_ins: StandIns, installed: Groups, unsafe: Groups) -> List<Size> {
+  claim are_candidates(stand_ins, installed, unsafe, result)
+
+  var groups = stand_ins_among(stand_ins, installed)
+  groups.retain(group => not unsafe.has(installed.members.key_at(group)))
+  groups
 }
 
 spec fn are_stand_ins(stand_ins: StandIns, installed: Groups, groups: [Size]) -> Bool {
@@ -271,13 +318,21 @@ fn stand_ins_among(stand_ins: StandIns, installed: Groups) -> List<Size> {
   groups
 }
 
-fn Requirements.finding(self, part: Str, installed: Groups, chosen: Size?) -> Finding {
+fn Requirements.finding(
+  self,
+  part: Str,
+  installed: Groups,
+  unsafe: Groups,
+  chosen: Size?,
+) -> Finding {
   proved require @stand_ins.has(part)
   proved require if chosen is some(position) {
-    position < installed.parts.size and @stand_ins[part].has(installed.parts[position])
+    position < installed.parts.size
+      and can_meet(@stand_ins[part], unsafe, installed.parts[position])
   }
 
-  claim position_of(result) == chosen, are_sound(@source, [part], installed.parts, [result])
+  claim position_of(result) == chosen,
+    are_sound(@source, [part], installed.parts, unsafe.parts, [result])
 
   position = chosen else return :missing(part)
   parts = @stand_ins[part].chain_to(installed.part_at(position))

@@ -1,9 +1,14 @@
 import ./samples { Sample }
 
-fn found(required: [Text], installed: [Text], replacements: [(Str, Str)]) -> List<Text> {
+fn found(
+  required: [Text],
+  installed: [Text],
+  replacements: [(Str, Str)],
+  unsafe: [Text] = [],
+) -> List<Text> {
   sample = Sample(replacements)
   requirements = Requirements(required, Replacements.read(required, part => sample.entry(part)))
-  requirements.findings(Groups(installed)).map(finding => match finding {
+  requirements.findings(Groups(installed), Groups(unsafe)).map(finding => match finding {
     :met(chain) => "{chain.parts.join(">")} at {chain.position}"
     :missing(part) => "no {part}"
   })
@@ -31,4 +36,13 @@ test "a replacement is kept for the requirement that has no other" {
 
 test "a part that's installed under its own number isn't the one that's called missing" {
   expect found(["A", "B"], ["B"], [("A", "B")]) == ["no A", "B at 0"]
+}
+
+test "an unsafe part meets no requirement, even for its own number" {
+  expect found(["A", "B"], ["B", "B"], [("A", "B")], unsafe: ["B"]) == ["no A", "no B"]
+}
+
+test "a chain may start at an unsafe number, or pass through one" {
+  replacements = [("A", "B"), ("B", "C")]
+  expect found(["A"], ["A", "B", "C"], replacements, unsafe: ["A", "B"]) == ["A>B>C at 2"]
 }
