@@ -1,5 +1,6 @@
 // Finds the chains of replacements that lead from a required part to newer ones.
 
+import ./groups { Groups }
 import ./replacements { Replacements, rank }
 
 // Says that the catalog lists `newer` as a direct replacement for `older`.
@@ -29,7 +30,7 @@ pub type StandIns {
   pub readonly source: ProofOnly<Replacements>,
   previous: Map<Text, Size>,
   // For each of those parts, the number of steps in its chain.
-  depths: ProofOnly<List<Int>>,
+  depths: List<Int>,
 }
   claim is_tree(@source, @required, @previous), is_closed(@source, @previous, @previous.size)
   claim are_depths(@previous, @depths), has_no_shortcut(@source, @previous, @depths, @previous.size)
@@ -100,7 +101,7 @@ pub fn StandIns.find(replacements: Replacements, required: Str) -> StandIns {
 
   var previous = Map<Text, Size>()
   previous[required] = 0
-  spec var depths: List<Int> = [0]
+  var depths: List<Int> = [0]
   for at in 0..replacements.entries.size {
     invariant at <= previous.size
     invariant is_tree(replacements, required, previous), is_closed(replacements, previous, at)
@@ -118,17 +119,49 @@ pub fn StandIns.find(replacements: Replacements, required: Str) -> StandIns {
 
       if not previous.has(newer) {
         previous[newer] = at
-        spec depths = depths + [depths[at] + 1]
+        depths.push(depths[at] + 1)
       }
     }
   }
 
   // Each stand-in has an entry, so the loop didn't stop before the last of them.
   proof pigeonhole(previous.keys(), part => part, replacements.entries.keys())
-  StandIns { required, source: proof_only(replacements), previous, depths: proof_only(depths) }
+  StandIns { required, source: proof_only(replacements), previous, depths }
 }
 
 pub fn StandIns.has(self, part: Str) -> Bool { @previous.has(part) }
+
+pub spec fn are_stand_ins(stand_ins: StandIns, installed: Groups, groups: [Size]) -> Bool {
+  (every group in groups { group < installed.members.size })
+    and every position, part in installed.parts {
+      groups.has(installed.group_of[position]) == stand_ins.has(part)
+    }
+}
+
+// Returns the installed groups whose parts may stand in for the required one, in order.
+pub fn StandIns.among(self, installed: Groups) -> List<Size> {
+  claim are_stand_ins(self, installed, result)
+
+  var groups = List<Size>()
+  for group in 0..installed.members.size {
+    invariant every other in groups { other < group }
+    invariant every position, part in installed.parts {
+      groups.has(installed.group_of[position])
+        == (installed.group_of[position] < group and @has(part))
+    }
+
+    if @has(installed.members.key_at(group)) { groups.push(group) }
+  }
+
+  groups
+}
+
+// Returns the number of steps in `chain_to(part)`, without building that chain.
+pub fn StandIns.steps_to(self, part: Str) -> Int {
+  require @has(part)
+
+  @depths[@previous.position(part) else never]
+}
 
 // Returns the chain from the required part to one of its stand-ins, oldest first.
 pub fn StandIns.chain_to(self, part: Str) -> List<Text> {

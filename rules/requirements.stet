@@ -289,32 +289,8 @@ spec fn are_candidates(
 fn candidates_among(stand_ins: StandIns, installed: Groups, unsafe: Groups) -> List<Size> {
   claim are_candidates(stand_ins, installed, unsafe, result)
 
-  var groups = stand_ins_among(stand_ins, installed)
+  var groups = stand_ins.among(installed)
   groups.retain(group => not unsafe.has(installed.members.key_at(group)))
-  groups
-}
-
-spec fn are_stand_ins(stand_ins: StandIns, installed: Groups, groups: [Size]) -> Bool {
-  (every group in groups { group < installed.members.size })
-    and every position, part in installed.parts {
-      groups.has(installed.group_of[position]) == stand_ins.has(part)
-    }
-}
-
-fn stand_ins_among(stand_ins: StandIns, installed: Groups) -> List<Size> {
-  claim are_stand_ins(stand_ins, installed, result)
-
-  var groups = List<Size>()
-  for group in 0..installed.members.size {
-    invariant every other in groups { other < group }
-    invariant every position, part in installed.parts {
-      groups.has(installed.group_of[position])
-        == (installed.group_of[position] < group and stand_ins.has(part))
-    }
-
-    if stand_ins.has(installed.members.key_at(group)) { groups.push(group) }
-  }
-
   groups
 }
 
