@@ -2,10 +2,10 @@
 
 import ./mixing { ForbiddenPair }
 
-// How an installed part meets a requirement.
+// How an installed part meets a requirement, or makes a directive apply.
 pub data Chain {
-  // The required part, and then each replacement in turn, up to the installed part. It's just one
-  // part if the required part itself is installed.
+  // The part that the directive names, and then each replacement in turn, up to the installed part.
+  // It's just one part if the named part itself is installed.
   parts: List<Text>,
   // Where that part is in the assembly's `installed` list.
   position: Size,
@@ -39,18 +39,25 @@ pub fn Report.missing_parts(self) -> List<Text> {
 // The verdict, and then an indented line for each required part and each forbidden pair.
 Report is Shown {
   fn text(self) -> Text {
-    var text = "{@assembly}: {if @is_compliant() { "compliant" } else { "NOT COMPLIANT" }}"
-    for finding in @findings {
-      match finding {
-        :met(chain) => text.add("\n  met: {chain.parts.join(" -> ")}")
-        :missing(part) => text.add("\n  missing: {part}")
-      }
-    }
-
-    for pair in @forbidden_pairs {
-      text.add("\n  forbidden pair: {pair.first} with {pair.second}")
-    }
-
+    var text = verdict_line(@assembly, @is_compliant())
+    for finding in @findings { text.add("\n  {finding_line(finding)}") }
+    for pair in @forbidden_pairs { text.add("\n  {pair_line(pair)}") }
     text
   }
 }
+
+// A `Status` prints these same lines.
+pub fn verdict_line(assembly: Str, is_compliant: Bool) -> Text {
+  "{assembly}: {if is_compliant { "compliant" } else { "NOT COMPLIANT" }}"
+}
+
+pub fn finding_line(finding: Finding) -> Text {
+  match finding {
+    :met(chain) => "met: {chain_text(chain)}"
+    :missing(part) => "missing: {part}"
+  }
+}
+
+pub fn pair_line(pair: ForbiddenPair) -> Text { "forbidden pair: {pair.first} with {pair.second}" }
+
+pub fn chain_text(chain: Chain) -> Text { chain.parts.join(" -> ") }

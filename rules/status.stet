@@ -1,0 +1,87 @@
+// What the package says about one assembly and a list of directives.
+
+import ./mixing { ForbiddenPair }
+import ./report { Chain, Finding, chain_text, finding_line, pair_line, verdict_line }
+
+pub data Status {
+  assembly: Text,
+  // One for each directive, in order.
+  directives: List<DirectiveStatus>,
+  forbidden_pairs: List<ForbiddenPair>,
+}
+
+// `assessment` is none if the directive doesn't apply to the assembly.
+pub data DirectiveStatus { name: Text, assessment: Assessment? }
+
+// What was found for a directive that applies.
+pub data Assessment {
+  // A shortest chain that makes it apply, or none if it applies to every assembly.
+  applies: Chain?,
+  // Where the option that's shown is in the directive's `options`, from 0, or none if it has none.
+  option: Size?,
+  option_count: Size,
+  // One for each of that option's parts, in order.
+  findings: List<Finding>,
+  // Each unsafe number that's installed, once, in the directive's order.
+  unsafe_parts: List<UnsafePart>,
+}
+
+// `positions` says where each copy is in the assembly's `installed` list, in order.
+pub data UnsafePart { part: Text, positions: List<Size> }
+
+pub table Verdict | words: Str {
+  met             | "met"
+  not_met         | "NOT MET"
+  not_applicable  | "not applicable"
+}
+
+// A directive that applies is met if no part is missing and no unsafe part is installed.
+pub fn DirectiveStatus.verdict(self) -> Verdict {
+  claim (result is :not_applicable) == (@assessment is none)
+  claim if @assessment is some(found) {
+    (result is :met)
+      == (found.unsafe_parts.size == 0 and every finding in found.findings { finding is :met(_) })
+  }
+
+  if @assessment is some(found) {
+    is_met = found.unsafe_parts.is_empty() and found.findings.all(finding => finding is :met(_))
+    if is_met { :met } else { :not_met }
+  } else {
+    :not_applicable
+  }
+}
+
+// An assembly complies if every directive that applies is met, and it has no forbidden pair.
+pub fn Status.is_compliant(self) -> Bool {
+  claim result
+    == (@forbidden_pairs.size == 0
+      and every directive in @directives { directive.verdict() is not :not_met })
+
+  @forbidden_pairs.is_empty() and @directives.all(directive => directive.verdict() is not :not_met)
+}
+
+// The verdict, then each directive with its reasons, and last each forbidden pair.
+Status is Shown {
+  fn text(self) -> Text {
+    var text = verdict_line(@assembly, @is_compliant())
+    for directive in @directives {
+      text.add("\n  {directive.name}: {directive.verdict().words}")
+      if directive.assessment is some(found) { add_reasons(edit text, found) }
+    }
+
+    for pair in @forbidden_pairs { text.add("\n  {pair_line(pair)}") }
+    text
+  }
+}
+
+fn add_reasons(edit text: Text, found: Assessment) {
+  if found.applies is some(chain) { text.add("\n    applies: {chain_text(chain)}") }
+  if found.option is some(option) and found.option_count > 1 {
+    text.add("\n    option {option + 1} of {found.option_count}")
+  }
+
+  for finding in found.findings { text.add("\n    {finding_line(finding)}") }
+  for unsafe in found.unsafe_parts {
+    text.add("\n    unsafe: {unsafe.part} ({unsafe.positions.size} installed)")
+  }
+}
