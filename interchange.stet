@@ -1,5 +1,5 @@
-// Decides whether the parts installed on aircraft assemblies satisfy an airworthiness directive,
-// even when newer part numbers have superseded the ones that it names.
+// Decides whether the parts installed on aircraft assemblies satisfy airworthiness directives,
+// even when newer part numbers have superseded the ones that they name.
 
 pub module
 
@@ -11,10 +11,12 @@ import ./rules/catalog { ask, was_answer }
 import ./rules/requirements {
   Requirements, are_complete, are_sound, count_no_part_twice, miss_fewest,
 }
+import ./rules/directive { Judge }
 import ./rules/groups { Groups }
 import ./rules/mixing { are_forbidden_pairs, forbidden_pairs, read_restrictions, was_restricted }
 import ./rules/replacements { Replacements, was_listed, was_listed_as_cycle, was_named }
 import ./rules/report
+import ./rules/status
 
 pub type Entry = catalog.Entry
 pub type Report = report.Report
@@ -22,6 +24,12 @@ pub type Finding = report.Finding
 pub type Chain = report.Chain
 pub type ForbiddenPair = mixing.ForbiddenPair
 pub type Cycle = replacements.Cycle
+pub type Directive = directive.Directive
+pub type Status = status.Status
+pub type DirectiveStatus = status.DirectiveStatus
+pub type Verdict = status.Verdict
+pub type Assessment = status.Assessment
+pub type UnsafePart = status.UnsafePart
 
 // `installed` has a part number for each part, so a number is repeated if there are several.
 pub data Assembly { name: Text, installed: List<Text> }
@@ -103,6 +111,37 @@ pub fn check<E>(
   }
 
   reports
+}
+
+// Returns a status for each assembly, in order. Each directive is judged alone, so one installed
+// part may serve several.
+//
+// It fails if `lookup` fails, or if the replacements of a part under `applies_to` or in any option
+// lead into a cycle, even if that directive applies to nothing.
+pub fn check_directives<E>(
+  directives: [Directive],
+  assemblies: [Assembly],
+  lookup: readonly fn(Str) -> Entry fails E,
+) -> List<Status> fails Cycle | E {
+  replacements = Replacements.read(directives.flat_map(each => each.chain_starts()), lookup)
+
+  // The unsafe parts are asked about too, so that a strict lookup catches a mistyped one.
+  var parts = installed_parts(assemblies)
+  for each in directives { parts.extend(each.unsafe) }
+  restrictions = read_restrictions(parts, replacements.entries, lookup)
+
+  judges = directives.map(each => Judge(each, replacements))
+  var statuses = List<Status>()
+  for assembly in assemblies {
+    installed = Groups(assembly.installed)
+    statuses.push(Status {
+      assembly: assembly.name,
+      directives: judges.map(judge => judge.status(installed)),
+      forbidden_pairs: forbidden_pairs(restrictions, installed),
+    })
+  }
+
+  statuses
 }
 
 fn installed_parts(assemblies: [Assembly]) -> Set<Text> {

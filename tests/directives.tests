@@ -1,0 +1,242 @@
+// Checks whole directives through the public call, with a lookup that refuses an unknown part.
+
+import interchange { Assembly, Cycle, Directive, Entry, Status, UnsafePart, check_directives }
+
+port Catalog {
+  entry(part: Str) readonly -> Entry?
+}
+
+type Pumps {}
+
+Pumps is Catalog {
+  fn entry(self, part: Str) -> Entry? {
+    match part {
+      "PUMP-1" => Entry { replaced_by: ["PUMP-2"] }
+      "PUMP-2" => Entry { replaced_by: ["PUMP-3"] }
+      "PUMP-3" => Entry { incompatible_with: ["SEAL-1"] }
+      "VALVE-1" => Entry { replaced_by: ["VALVE-2"] }
+      "VALVE-2" | "UNIT-9" | "HOUSING" | "SEAL-1" | "HINGE" => Entry {}
+      "X" => Entry { replaced_by: ["Y"] }
+      "Y" => Entry { replaced_by: ["X"] }
+      else => none
+    }
+  }
+}
+
+with Catalog = Pumps {}
+
+data UnknownPart { part: Text }
+
+fn statuses(directives: [Directive], fleet: [Assembly]) -> List<Status> {
+  check_directives(directives, fleet, part => Catalog.entry(part) else fail UnknownPart { part })
+}
+
+fn printed(directives: [Directive], fleet: [Assembly]) -> Text {
+  statuses(directives, fleet).map(status => "{status}").join("\n")
+}
+
+fn asked() -> List<Text> { Catalog.entry.calls.map(call => call.args.part).sorted() }
+
+const ad_1 = Directive {
+  name: "AD-1",
+  applies_to: ["PUMP-1"],
+  unsafe: ["PUMP-1"],
+  options: [["PUMP-2"]],
+}
+
+const door = Assembly { name: "door", installed: ["HINGE"] }
+
+test "who is covered, and what must come off" {
+  fleet = [
+    Assembly { name: "old", installed: ["PUMP-1"] },
+    Assembly { name: "half", installed: ["PUMP-1", "PUMP-2", "PUMP-1"] },
+    Assembly { name: "done", installed: ["PUMP-3"] },
+    Assembly { name: "door", installed: ["HINGE"] },
+  ]
+
+  expect printed([ad_1], fleet) == """
+    old: NOT COMPLIANT
+      AD-1: NOT MET
+        applies: PUMP-1
+        missing: PUMP-2
+        unsafe: PUMP-1 (1 installed)
+    half: NOT COMPLIANT
+      AD-1: NOT MET
+        applies: PUMP-1
+        met: PUMP-2
+        unsafe: PUMP-1 (2 installed)
+    done: compliant
+      AD-1: met
+        applies: PUMP-1 -> PUMP-2 -> PUMP-3
+        met: PUMP-2 -> PUMP-3
+    door: compliant
+      AD-1: not applicable
+    """
+
+  half = statuses([ad_1], fleet)[1].directives[0].assessment else panic("AD-1 applies to half")
+  expect half.unsafe_parts == [UnsafePart { part: "PUMP-1", positions: [0, 2] }]
+  expect half.findings is [:met(chain)] and chain.position == 1
+}
+
+test "an unsafe part in the middle of a line" {
+  ad_2 = Directive { name: "AD-2", unsafe: ["PUMP-2"], options: [["PUMP-1"]] }
+  fleet = [
+    Assembly { name: "a", installed: ["PUMP-1"] },
+    Assembly { name: "b", installed: ["PUMP-2"] },
+    Assembly { name: "c", installed: ["PUMP-3"] },
+    Assembly { name: "d", installed: ["PUMP-2", "PUMP-3"] },
+  ]
+
+  expect printed([ad_2], fleet) == """
+    a: compliant
+      AD-2: met
+        met: PUMP-1
+    b: NOT COMPLIANT
+      AD-2: NOT MET
+        missing: PUMP-1
+        unsafe: PUMP-2 (1 installed)
+    c: compliant
+      AD-2: met
+        met: PUMP-1 -> PUMP-2 -> PUMP-3
+    d: NOT COMPLIANT
+      AD-2: NOT MET
+        met: PUMP-1 -> PUMP-2 -> PUMP-3
+        unsafe: PUMP-2 (1 installed)
+    """
+}
+
+test "options" {
+  ad_3 = Directive {
+    name: "AD-3",
+    applies_to: ["HOUSING"],
+    options: [["PUMP-2", "VALVE-2"], ["UNIT-9"]],
+  }
+
+  fleet = [
+    Assembly { name: "a", installed: ["HOUSING", "UNIT-9"] },
+    Assembly { name: "b", installed: ["HOUSING", "PUMP-3", "VALVE-2", "UNIT-9"] },
+    Assembly { name: "c", installed: ["HOUSING", "PUMP-2", "VALVE-1"] },
+    Assembly { name: "d", installed: ["HOUSING"] },
+  ]
+
+  expect printed([ad_3], fleet) == """
+    a: compliant
+      AD-3: met
+        applies: HOUSING
+        option 2 of 2
+        met: UNIT-9
+    b: compliant
+      AD-3: met
+        applies: HOUSING
+        option 1 of 2
+        met: PUMP-2 -> PUMP-3
+        met: VALVE-2
+    c: NOT COMPLIANT
+      AD-3: NOT MET
+        applies: HOUSING
+        option 1 of 2
+        met: PUMP-2
+        missing: VALVE-2
+    d: NOT COMPLIANT
+      AD-3: NOT MET
+        applies: HOUSING
+        option 2 of 2
+        missing: UNIT-9
+    """
+}
+
+test "several directives" {
+  ad_4 = Directive {
+    name: "AD-4",
+    applies_to: ["HOUSING"],
+    unsafe: ["PUMP-2"],
+    options: [["PUMP-2"]],
+  }
+
+  fleet = [
+    Assembly { name: "a", installed: ["HOUSING", "PUMP-3"] },
+    Assembly { name: "b", installed: ["HOUSING", "PUMP-2"] },
+    Assembly { name: "c", installed: ["PUMP-2"] },
+  ]
+
+  expect printed([ad_1, ad_4], fleet) == """
+    a: compliant
+      AD-1: met
+        applies: PUMP-1 -> PUMP-2 -> PUMP-3
+        met: PUMP-2 -> PUMP-3
+      AD-4: met
+        applies: HOUSING
+        met: PUMP-2 -> PUMP-3
+    b: NOT COMPLIANT
+      AD-1: met
+        applies: PUMP-1 -> PUMP-2
+        met: PUMP-2
+      AD-4: NOT MET
+        applies: HOUSING
+        missing: PUMP-2
+        unsafe: PUMP-2 (1 installed)
+    c: compliant
+      AD-1: met
+        applies: PUMP-1 -> PUMP-2
+        met: PUMP-2
+      AD-4: not applicable
+    """
+
+  expect asked() == ["HOUSING", "PUMP-1", "PUMP-2", "PUMP-3"]
+}
+
+test "no options, and a forbidden pair" {
+  ad_5 = Directive {
+    name: "AD-5",
+    applies_to: ["HOUSING"],
+    unsafe: ["VALVE-1", "HINGE", "VALVE-1"],
+  }
+
+  fleet = [
+    Assembly { name: "a", installed: ["HOUSING", "VALVE-2"] },
+    Assembly { name: "b", installed: ["HINGE", "HOUSING", "VALVE-1"] },
+    Assembly { name: "c", installed: ["SEAL-1", "PUMP-3"] },
+  ]
+
+  expect printed([ad_5], fleet) == """
+    a: compliant
+      AD-5: met
+        applies: HOUSING
+    b: NOT COMPLIANT
+      AD-5: NOT MET
+        applies: HOUSING
+        unsafe: VALVE-1 (1 installed)
+        unsafe: HINGE (1 installed)
+    c: NOT COMPLIANT
+      AD-5: not applicable
+      forbidden pair: PUMP-3 with SEAL-1
+    """
+
+  expect printed([], fleet[2..]) == "c: NOT COMPLIANT\n  forbidden pair: PUMP-3 with SEAL-1"
+}
+
+test "a mistyped number fails the call, in whichever list it is" {
+  ad_6 = Directive { name: "AD-6", applies_to: ["HOUSING"] }
+  mistyped = each(
+    Directive { ..ad_6, unsafe: ["pump-1"] },
+    Directive { ..ad_6, applies_to: ["HOUSING", "pump-1"] },
+    Directive { ..ad_6, options: [[], ["pump-1"]] },
+  )
+
+  expect statuses([mistyped], each([door], [])) fails UnknownPart { part: "pump-1" }
+}
+
+test "a cycle fails the call, even if its directive applies to nothing" {
+  directive = each(
+    Directive { name: "AD-7", applies_to: ["X"] },
+    Directive { name: "AD-7", applies_to: ["HOUSING"], options: [["UNIT-9"], ["X"]] },
+  )
+
+  expect statuses([directive], [door]) fails Cycle { parts: ["X", "Y", "X"] }
+}
+
+test "an unsafe part's replacements aren't followed" {
+  expect printed([Directive { name: "AD-7", unsafe: ["X"] }], [door])
+    == "door: compliant\n  AD-7: met"
+  expect asked() == ["HINGE", "X"]
+}
