@@ -1,13 +1,13 @@
 #!/bin/sh
 # Checking never changes the catalog, because the compiler refuses a lookup that could change it.
-# This gives it one program for each place where a catalog may be kept.
+# This gives it one program for each call, and each place where a catalog may be kept.
 set -eu
 
 mkdir -p tmp
 folder=$(mktemp -d tmp/readonly_XXXXXX)
 trap 'rm -rf "$folder"' EXIT
 
-# Checks a program whose lookup runs the statement $1. The programs differ in nothing else.
+# Checks a program that gives $call a lookup which runs the statement $1. Nothing else differs.
 check_lookup() {
   cat > "$folder/main.stet" <<END
 import interchange { Entry }
@@ -30,7 +30,7 @@ fn main() {
   catalog["A"] = Entry {}
   io.save("catalog", "A")
   with Database = Rows { parts: Set.of(["A"]) } {
-    _ = interchange.check(["A"], [], part => {
+    _ = interchange.$call([], [], part => {
       $1
       catalog.get(part) else Entry {}
     })
@@ -41,7 +41,7 @@ END
 }
 
 stop() {
-  echo "$1"
+  echo "$call: $1"
   cat "$folder/output"
   exit 1
 }
@@ -55,11 +55,13 @@ refuses() {
   grep -q "error: $2:" "$folder/output" || stop "A lookup was refused, but not with $2: $1"
 }
 
-accepts '_ = catalog.has(part)'
-refuses '_ = catalog.swap_remove(part)' capture-edited
+for call in check check_directives; do
+  accepts '_ = catalog.has(part)'
+  refuses '_ = catalog.swap_remove(part)' capture-edited
 
-accepts '_ = io.read("catalog")'
-refuses 'io.save("catalog", part)' effect-not-allowed
+  accepts '_ = io.read("catalog")'
+  refuses 'io.save("catalog", part)' effect-not-allowed
 
-accepts '_ = Database.has(part)'
-refuses '_ = Database.forget(part)' effect-not-allowed
+  accepts '_ = Database.has(part)'
+  refuses '_ = Database.forget(part)' effect-not-allowed
+done

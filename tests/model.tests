@@ -1,6 +1,9 @@
 // Compares the package with a slow model that tries every possibility.
 
-import interchange { Assembly, Cycle, Entry, Report, check }
+import interchange {
+  Assembly, Assessment, Chain, Cycle, Directive, Entry, Report, Status, Verdict, check,
+  check_directives,
+}
 
 // There are few parts, so that chains and restrictions often overlap.
 type Part = a | b | c | d | e
@@ -112,15 +115,15 @@ fn World.expect_agreement(self, required: [Part], fleet: [List<Part>]) {
   for i, installed in fleet { @expect_report(required, installed, reports[i]) }
 }
 
-type Directive = List<Part> where it.size <= 5
+type Parts = List<Part> where it.size <= 5
 type Fleet = List<List<Part>> where it.size <= 3
 
-test "any catalog" (world: World, required: Directive, fleet: Fleet) {
+test "any catalog" (world: World, required: Parts, fleet: Fleet) {
   world.expect_agreement(required, fleet)
 }
 
 // Most catalogs that are drawn freely have a cycle, so here each replacement goes up the alphabet.
-test "a catalog with no cycle" (world: World, required: Directive, fleet: Fleet) {
+test "a catalog with no cycle" (world: World, required: Parts, fleet: Fleet) {
   replacements = world.replacements.filter(((older, newer)) => Int(older) < Int(newer))
   World { ..world, replacements }.expect_agreement(required, fleet)
 }
@@ -160,10 +163,8 @@ fn from_live_catalog(name: Str) -> Entry {
   }
 }
 
-test "a catalog that keeps changing" (required: Directive, fleet: Fleet) {
-  assemblies = fleet.map(parts => Assembly { name: "any", installed: names(parts) })
-  reports = check(names(required), assemblies, from_live_catalog)
-
+// Returns the catalog that the answers so far make up. No part may have been asked about twice.
+fn live_answers() -> World {
   var answers = World { replacements: [], restrictions: [] }, asked = Set<Part>()
   for call in LiveCatalog.entry.calls {
     part = call.args.part
@@ -173,5 +174,146 @@ test "a catalog that keeps changing" (required: Directive, fleet: Fleet) {
     for other in live.incompatible_with { answers.restrictions.push((part, other)) }
   }
 
+  answers
+}
+
+test "a catalog that keeps changing" (required: Parts, fleet: Fleet) {
+  assemblies = fleet.map(parts => Assembly { name: "any", installed: names(parts) })
+  reports = check(names(required), assemblies, from_live_catalog)
+
+  answers = live_answers()
   for i, installed in fleet { answers.expect_report(required, installed, reports[i]) }
+}
+
+type FewParts = List<Part> where it.size <= 3
+type Options = List<FewParts> where it.size <= 3
+data DrawnDirective { applies_to: FewParts, unsafe: FewParts, options: Options }
+type Directives = List<DrawnDirective> where it.size <= 3
+
+fn DrawnDirective.followed(self) -> List<Part> { @applies_to + @options.flat_map(option => option) }
+
+fn named(drawn: [DrawnDirective]) -> List<Directive> {
+  List.filled_by(drawn.size, i => Directive {
+    name: "AD-{i}",
+    applies_to: names(drawn[i].applies_to),
+    unsafe: names(drawn[i].unsafe),
+    options: drawn[i].options.map(option => names(option)),
+  })
+}
+
+fn World.covers(self, applies_to: [Part], installed: [Part], steps: Int = 5) -> Bool {
+  applies_to.any(part => installed.any(held => @leads(part, held, steps)))
+}
+
+fn World.expect_applies(self, applies_to: [Part], installed: [Part], applies: Chain?) {
+  expect (applies is none) == applies_to.is_empty()
+  Chain { parts, position } = applies else return
+  expect applies_to.has(part_named(parts[0])) and parts.last() == installed[position].name
+  @expect_steps(parts)
+  expect parts.size == 1 or not @covers(applies_to, installed, parts.size - 2)
+}
+
+// Returns how many parts the best option lacks. It's judged as if the unsafe parts had come off.
+fn World.expect_option(self, drawn: DrawnDirective, installed: [Part], found: Assessment) -> Int {
+  safe = installed.filter(part => not drawn.unsafe.has(part))
+  missing = drawn.options.map(option => option.size - @most_met(option, safe))
+  expect found.option_count == drawn.options.size
+  fewest = missing.min() else {
+    expect found.option is none and found.findings.is_empty()
+    return 0
+  }
+
+  best = missing.find(fewest) else panic("the fewest is one of them")
+  expect found.option == best and found.findings.size == drawn.options[best].size
+
+  var findings = copy found.findings
+  for edit finding in findings {
+    if edit finding is :met(chain) {
+      expect not drawn.unsafe.has(installed[chain.position])
+      chain.position = installed[..chain.position].count(part => not drawn.unsafe.has(part))
+    }
+  }
+
+  report = Report { assembly: "any", findings, forbidden_pairs: [] }
+  World { ..self, restrictions: [] }.expect_report(drawn.options[best], safe, report)
+  fewest
+}
+
+fn unsafe_copies(unsafe: [Part], installed: [Part]) -> List<(Text, List<Size>)> {
+  var copies = List<(Text, List<Size>)>()
+  for part in unsafe {
+    var positions = List<Size>()
+    for position, held in installed {
+      if held == part { positions.push(position) }
+    }
+
+    if installed.has(part) { copies.push_unique((part.name, positions)) }
+  }
+
+  copies
+}
+
+fn World.expect_status(self, directives: [DrawnDirective], installed: [Part], status: Status) {
+  var verdicts = List<Verdict>()
+  for i, drawn in directives {
+    expect status.directives[i].name == "AD-{i}"
+    if drawn.applies_to.is_empty() or @covers(drawn.applies_to, installed) {
+      found = status.directives[i].assessment else panic("the directive applies")
+      @expect_applies(drawn.applies_to, installed, found.applies)
+      missing = @expect_option(drawn, installed, found)
+      unsafe = unsafe_copies(drawn.unsafe, installed)
+      expect found.unsafe_parts.map(each => (each.part, each.positions)) == unsafe
+      verdicts.push(if missing == 0 and unsafe.is_empty() { :met } else { :not_met })
+    } else {
+      verdicts.push(:not_applicable)
+    }
+  }
+
+  clashes = @clashes(installed)
+  expect status.directives.map(directive => directive.verdict()) == verdicts
+  expect status.forbidden_pairs.map(pair => (pair.first, pair.second)).sorted() == clashes
+  expect status.is_compliant() == (clashes.is_empty() and not verdicts.has(:not_met))
+}
+
+fn World.expect_statuses(self, directives: [DrawnDirective], fleet: [List<Part>]) {
+  followed = directives.flat_map(drawn => drawn.followed())
+  assemblies = fleet.map(parts => Assembly { name: "any", installed: names(parts) })
+  statuses = check_directives(
+    named(directives),
+    assemblies,
+    name => @entry(name),
+  ) catch Cycle { parts } {
+    expect @has_cycle_after(followed)
+    expect parts.first() == parts.last() and Set.of(parts).size == parts.size - 1
+    @expect_steps(parts)
+    return
+  }
+
+  expect not @has_cycle_after(followed) and statuses.size == fleet.size
+  for i, installed in fleet { @expect_status(directives, installed, statuses[i]) }
+}
+
+test "whole directives, with any catalog" (world: World, directives: Directives, fleet: Fleet) {
+  world.expect_statuses(directives, fleet)
+}
+
+test "whole directives, with no cycle" (world: World, directives: Directives, fleet: Fleet) {
+  replacements = world.replacements.filter(((older, newer)) => Int(older) < Int(newer))
+  World { ..world, replacements }.expect_statuses(directives, fleet)
+}
+
+test "whole directives, with a catalog that keeps changing" (directives: Directives, fleet: Fleet) {
+  assemblies = fleet.map(parts => Assembly { name: "any", installed: names(parts) })
+  statuses = check_directives(named(directives), assemblies, from_live_catalog)
+  answers = live_answers()
+  for i, installed in fleet { answers.expect_status(directives, installed, statuses[i]) }
+
+  // It asks about all that's named or installed, and follows no unsafe part's replacements.
+  followed = directives.flat_map(drawn => drawn.followed())
+  for part in Part.all {
+    is_needed = followed.any(start => answers.leads(start, part))
+      or directives.any(drawn => drawn.unsafe.has(part))
+      or fleet.any(installed => installed.has(part))
+    expect LiveCatalog.entry.calls.any(call => call.args.part == part) == is_needed
+  }
 }
