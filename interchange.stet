@@ -9,10 +9,11 @@ must terminate
 
 import ./rules/catalog { ask, was_answer }
 import ./rules/requirements {
-  Requirements, are_complete, are_sound, count_no_part_twice, miss_fewest,
+  findings_for, are_complete, are_sound, count_no_part_twice, miss_fewest,
 }
 import ./rules/directive { Judge }
 import ./rules/groups { Groups }
+import ./rules/index { Holdings, Index }
 import ./rules/mixing { are_forbidden_pairs, forbidden_pairs, read_restrictions, was_restricted }
 import ./rules/replacements { Replacements, was_listed, was_listed_as_cycle, was_named }
 import ./rules/report
@@ -88,14 +89,15 @@ pub fn check<E>(
   }
 
   replacements = Replacements.read(required, lookup)
-  requirements = Requirements(required, replacements)
+  index = Index(required, replacements)
+  required_groups = Groups(required)
   restrictions = read_restrictions(installed_parts(assemblies), replacements.entries, lookup)
   var reports = List<Report>()
   for done, assembly in assemblies {
     invariant reports.size == done
     invariant every i in 0..done { reports[i].assembly == assemblies[i].name }
     invariant every i in 0..done {
-      has_right_findings(requirements.source, required, assemblies[i].installed, reports[i])
+      has_right_findings(index.source, required, assemblies[i].installed, reports[i])
     }
 
     invariant every i in 0..done {
@@ -105,7 +107,7 @@ pub fn check<E>(
     installed = Groups(assembly.installed)
     reports.push(Report {
       assembly: assembly.name,
-      findings: requirements.findings(installed, unsafe: Groups([])),
+      findings: findings_for(Holdings(index, installed), required_groups, unsafe: Groups([])),
       forbidden_pairs: forbidden_pairs(restrictions, installed),
     })
   }
@@ -123,20 +125,23 @@ pub fn check_directives<E>(
   assemblies: [Assembly],
   lookup: readonly fn(Str) -> Entry fails E,
 ) -> List<Status> fails Cycle | E {
-  replacements = Replacements.read(directives.flat_map(each => each.chain_starts()), lookup)
+  starts = directives.flat_map(each => each.chain_starts())
+  replacements = Replacements.read(starts, lookup)
 
   // The unsafe parts are asked about too, so that a strict lookup catches a mistyped one.
   var parts = installed_parts(assemblies)
   for each in directives { parts.extend(each.unsafe) }
   restrictions = read_restrictions(parts, replacements.entries, lookup)
 
-  judges = directives.map(each => Judge(each, replacements))
+  index = Index(starts, replacements)
+  judges = directives.map(each => Judge(each))
   var statuses = List<Status>()
   for assembly in assemblies {
     installed = Groups(assembly.installed)
+    held = Holdings(index, installed)
     statuses.push(Status {
       assembly: assembly.name,
-      directives: judges.map(judge => judge.status(installed)),
+      directives: judges.map(judge => judge.status(held)),
       forbidden_pairs: forbidden_pairs(restrictions, installed),
     })
   }

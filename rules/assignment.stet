@@ -57,7 +57,7 @@ pub fn assign(puzzle: Puzzle) -> List<Size?> {
   var matching = Matching {
     chosen: List.filled(puzzle.required.group_of.size, none),
     taken: List.filled(puzzle.installed.members.size, 0),
-    holders: List.filled(puzzle.installed.members.size, Holders()),
+    holders: List.filled_by(puzzle.installed.members.size, _ => Holders()),
   }
 
   matching.give_own_numbers(puzzle)

@@ -1,6 +1,5 @@
 // Finds the chains of replacements that lead from a required part to newer ones.
 
-import ./groups { Groups }
 import ./replacements { Replacements, rank }
 
 // Says that the catalog lists `newer` as a direct replacement for `older`.
@@ -28,7 +27,7 @@ pub spec fn is_shortest(replacements: Replacements, parts: [Text], from: Str, to
 pub type StandIns {
   pub readonly required: Text,
   pub readonly source: ProofOnly<Replacements>,
-  previous: Map<Text, Size>,
+  pub readonly previous: Map<Text, Size>,
   // For each of those parts, the number of steps in its chain.
   depths: List<Int>,
 }
@@ -130,31 +129,6 @@ pub fn StandIns.find(replacements: Replacements, required: Str) -> StandIns {
 }
 
 pub fn StandIns.has(self, part: Str) -> Bool { @previous.has(part) }
-
-pub spec fn are_stand_ins(stand_ins: StandIns, installed: Groups, groups: [Size]) -> Bool {
-  (every group in groups { group < installed.members.size })
-    and every position, part in installed.parts {
-      groups.has(installed.group_of[position]) == stand_ins.has(part)
-    }
-}
-
-// Returns the installed groups whose parts may stand in for the required one, in order.
-pub fn StandIns.among(self, installed: Groups) -> List<Size> {
-  claim are_stand_ins(self, installed, result)
-
-  var groups = List<Size>()
-  for group in 0..installed.members.size {
-    invariant every other in groups { other < group }
-    invariant every position, part in installed.parts {
-      groups.has(installed.group_of[position])
-        == (installed.group_of[position] < group and @has(part))
-    }
-
-    if @has(installed.members.key_at(group)) { groups.push(group) }
-  }
-
-  groups
-}
 
 // Returns the number of steps in `chain_to(part)`, without building that chain.
 pub fn StandIns.steps_to(self, part: Str) -> Int {

@@ -1,10 +1,10 @@
 // Judges one assembly by a whole directive: whether it applies, its options and its unsafe parts.
 
 import ./groups { Groups }
-import ./replacements { Replacements }
+import ./index { Holdings }
 import ./report { Chain, Finding }
-import ./requirements { Requirements }
-import ./scope { Scope }
+import ./requirements { findings_for }
+import ./scope { shortest_chain }
 import ./status { Assessment, DirectiveStatus, UnsafePart }
 
 pub data Directive {
@@ -25,46 +25,37 @@ pub fn Directive.chain_starts(self) -> List<Text> {
   parts
 }
 
-// What's worked out once for a directive, and serves for every assembly.
-pub type Judge {
-  pub readonly directive: Directive,
-  scope: Scope,
-  unsafe: Groups,
-  options: List<Requirements>,
+// A directive with its parts grouped by number, which is done once for the whole fleet.
+pub type Judge { pub readonly directive: Directive, unsafe: Groups, options: List<Groups> }
+
+pub fn Judge.new(directive: Directive) -> Judge {
+  options = directive.options.map(option => Groups(option))
+  Judge { directive, unsafe: Groups(directive.unsafe), options }
 }
 
-pub fn Judge.new(directive: Directive, replacements: Replacements) -> Judge {
-  Judge {
-    directive,
-    scope: Scope(directive.applies_to, replacements),
-    unsafe: Groups(directive.unsafe),
-    options: directive.options.map(option => Requirements(option, replacements)),
-  }
+pub fn Judge.status(self, held: Holdings) -> DirectiveStatus {
+  DirectiveStatus { name: @directive.name, assessment: @assess(held) }
 }
 
-pub fn Judge.status(self, installed: Groups) -> DirectiveStatus {
-  DirectiveStatus { name: @directive.name, assessment: @assess(installed) }
-}
-
-fn Judge.assess(self, installed: Groups) -> Assessment? {
-  applies = @scope.shortest_chain(installed)
+fn Judge.assess(self, held: Holdings) -> Assessment? {
+  applies = shortest_chain(held, @directive.applies_to)
   if applies is none and not @directive.applies_to.is_empty() { return none }
 
-  (option, findings) = @best_option(installed)
+  (option, findings) = @best_option(held)
   Assessment {
     applies,
     option,
     option_count: @options.size,
     findings,
-    unsafe_parts: unsafe_parts(@unsafe, installed),
+    unsafe_parts: unsafe_parts(@unsafe, held.installed),
   }
 }
 
 // Returns the option with the fewest missing parts, the earliest in a tie, and its findings.
-fn Judge.best_option(self, installed: Groups) -> (Size?, List<Finding>) {
+fn Judge.best_option(self, held: Holdings) -> (Size?, List<Finding>) {
   var best: Size? = none, best_findings = List<Finding>()
-  for option, requirements in @options {
-    findings = requirements.findings(installed, @unsafe)
+  for option, required in @options {
+    findings = findings_for(held, required, @unsafe)
     if best is none or missing_count(findings) < missing_count(best_findings) {
       best = option
       best_findings = findings

@@ -1,9 +1,13 @@
+import ./index { Index }
+import ./replacements { Replacements }
 import ./samples { Sample }
 
 fn judged(directive: Directive, installed: [Text]) -> DirectiveStatus {
   sample = Sample([("A1", "A2"), ("A2", "A3")])
-  replacements = Replacements.read(directive.chain_starts(), part => sample.entry(part))
-  Judge(directive, replacements).status(Groups(installed))
+  named = directive.chain_starts()
+  index = Index(named, Replacements.read(named, part => sample.entry(part)))
+  groups = Groups(installed)
+  Judge(directive).status(Holdings(index, groups))
 }
 
 fn assessed(directive: Directive, installed: [Text]) -> Assessment {

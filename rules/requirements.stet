@@ -5,33 +5,9 @@ import ./chains {
   StandIns, chain_ends_at_stand_in, chain_moves_forward, is_chain, is_shortest, only_moves_forward,
 }
 import ./groups { Groups }
+import ./index { Holdings }
 import ./replacements { Replacements }
 import ./report { Chain, Finding }
-
-// The stand-ins for each required part. They're found once, and serve for every assembly.
-pub type Requirements {
-  pub readonly required: List<Text>,
-  pub readonly source: ProofOnly<Replacements>,
-  groups: Groups,
-  stand_ins: Map<Text, StandIns>,
-}
-  claim @groups.parts == @required
-  claim every part in @required { @stand_ins.has(part) }
-  claim every part, found in @stand_ins {
-    found.required == part and identical(found.source, @source)
-  }
-
-pub fn Requirements.new(required: [Text], replacements: Replacements) -> Requirements {
-  proved require every part in required { replacements.entries.has(part) }
-  claim result.required == required and identical(result.source, replacements)
-
-  var stand_ins = Map<Text, StandIns>()
-  for part in required {
-    if not stand_ins.has(part) { stand_ins[part] = StandIns.find(replacements, part) }
-  }
-
-  Requirements { required, source: proof_only(replacements), groups: Groups(required), stand_ins }
-}
 
 // Says that a chain leads from a required part to an installed one that isn't unsafe.
 pub spec fn meets(
@@ -149,20 +125,24 @@ spec fn is_used(findings: [Finding], position: Size) -> Bool {
 }
 
 // An unsafe part meets no requirement, but a chain may pass through its number.
-pub fn Requirements.findings(self, installed: Groups, unsafe: Groups) -> List<Finding> {
-  claim are_sound(@source, @required, installed.parts, unsafe.parts, result),
-    count_no_part_twice(result)
-  claim are_complete(@source, @required, installed.parts, unsafe.parts, result)
-  claim miss_fewest(@source, @required, installed.parts, unsafe.parts, result)
+pub fn findings_for(held: Holdings, required: Groups, unsafe: Groups) -> List<Finding> {
+  spec source = held.index.source
+  spec installed = held.installed.parts
 
-  chosen = @choose(installed, unsafe)
+  proved require held.index.has_all(required.parts)
+  claim are_sound(source, required.parts, installed, unsafe.parts, result),
+    count_no_part_twice(result)
+  claim are_complete(source, required.parts, installed, unsafe.parts, result)
+  claim miss_fewest(source, required.parts, installed, unsafe.parts, result)
+
+  chosen = choose(held, required, unsafe)
   var findings = List<Finding>()
-  for i, part in @required {
+  for i, choice in chosen {
     invariant findings.size == i
-      and are_sound(@source, @required[..i], installed.parts, unsafe.parts, findings)
+      and are_sound(source, required.parts[..i], installed, unsafe.parts, findings)
     invariant every j in 0..i { position_of(findings[j]) == chosen[j] }
 
-    findings.push(@finding(part, installed, unsafe, chosen[i]))
+    findings.push(finding_for(held, required.part_at(i), unsafe, choice))
   }
 
   // What's known about the positions carries over to the findings.
@@ -179,58 +159,66 @@ spec fn position_of(finding: Finding) -> Size? {
 }
 
 // Returns the position of the installed part that's to meet each requirement.
-fn Requirements.choose(self, installed: Groups, unsafe: Groups) -> List<Size?> {
-  claim result.size == @required.size and every i, choice in result {
+fn choose(held: Holdings, required: Groups, unsafe: Groups) -> List<Size?> {
+  spec source = held.index.source
+  spec installed = held.installed.parts
+
+  proved require held.index.has_all(required.parts)
+  claim result.size == required.parts.size and every i, choice in result {
     if choice is some(position) {
-      position < installed.parts.size
-        and can_meet(@stand_ins[@required[i]], unsafe, installed.parts[position])
+      position < installed.size
+        and can_meet(held.index.stand_ins[required.parts[i]], unsafe, installed[position])
         and every j in 0..i { result[j] != choice }
     }
   }
 
   claim every i, choice in result {
     every chain: Chain {
-      if choice is none and meets(@source, @required[i], installed.parts, unsafe.parts, chain) {
+      if choice is none and meets(source, required.parts[i], installed, unsafe.parts, chain) {
         result.has(some(chain.position))
       }
     }
   }
 
   claim every chains: List<Chain?> {
-    if partly_satisfy(@source, @required, installed.parts, unsafe.parts, chains) {
+    if partly_satisfy(source, required.parts, installed, unsafe.parts, chains) {
       chains.count(chain => chain is not none) <= met_count(result)
     }
   }
 
   claim every chains: List<Chain> {
-    if satisfy(@source, @required, installed.parts, unsafe.parts, chains) {
+    if satisfy(source, required.parts, installed, unsafe.parts, chains) {
       every choice in result { choice is not none }
     }
   }
 
-  candidates = @candidates(installed, unsafe)
-  puzzle = Puzzle { required: @groups, installed, candidates }
-  prove every i, part in @required {
-    every position, other in installed.parts {
-      puzzle.fits(i, position) == can_meet(@stand_ins[part], unsafe, other)
+  candidates = all_candidates(held, required, unsafe)
+  puzzle = Puzzle { required, installed: held.installed, candidates }
+  prove every i, part in required.parts {
+    every position, other in installed {
+      puzzle.fits(i, position) == can_meet(held.index.stand_ins[part], unsafe, other)
     }
   }
 
-  prove every i in 0..@required.size {
+  prove every i in 0..required.parts.size {
     every chain: Chain {
-      if meets(@source, @required[i], installed.parts, unsafe.parts, chain) {
+      if meets(source, required.parts[i], installed, unsafe.parts, chain) {
         puzzle.fits(i, chain.position)
       }
     }
   } by {
-    chain_ends_at_stand_in(@stand_ins[@required[i]], chain.parts, installed.parts[chain.position])
+    chain_ends_at_stand_in(
+      held.index.stand_ins[required.parts[i]],
+      chain.parts,
+      installed[chain.position],
+    )
   }
 
   chosen = assign(puzzle)
 
   // Any other choice of chains would have been a choice among the candidates.
   prove every chains: List<Chain?> {
-    if partly_satisfy(@source, @required, installed.parts, unsafe.parts, chains) {
+    if partly_satisfy(source, required.parts, installed, unsafe.parts, chains) {
       chains.count(chain => chain is not none) <= met_count(chosen)
     }
   } by {
@@ -239,7 +227,7 @@ fn Requirements.choose(self, installed: Groups, unsafe: Groups) -> List<Size?> {
   }
 
   prove every chains: List<Chain> {
-    if satisfy(@source, @required, installed.parts, unsafe.parts, chains) {
+    if satisfy(source, required.parts, installed, unsafe.parts, chains) {
       every choice in chosen { choice is not none }
     }
   } by {
@@ -251,20 +239,19 @@ fn Requirements.choose(self, installed: Groups, unsafe: Groups) -> List<Size?> {
 }
 
 // Returns, for each required group, the installed groups whose parts could meet it.
-fn Requirements.candidates(self, installed: Groups, unsafe: Groups) -> List<List<Size>> {
-  claim result.size == @groups.members.size and every group, candidates in result {
-    @stand_ins.has(@groups.members.key_at(group))
-      and are_candidates(@stand_ins[@groups.members.key_at(group)], installed, unsafe, candidates)
+fn all_candidates(held: Holdings, required: Groups, unsafe: Groups) -> List<List<Size>> {
+  proved require held.index.has_all(required.parts)
+  claim result.size == required.members.size and every group, candidates in result {
+    are_candidates(held, required.members.key_at(group), unsafe, candidates)
   }
 
   var found = List<List<Size>>()
-  for group in 0..@groups.members.size {
+  for group in 0..required.members.size {
     invariant found.size == group and every done, candidates in found {
-      @stand_ins.has(@groups.members.key_at(done))
-        and are_candidates(@stand_ins[@groups.members.key_at(done)], installed, unsafe, candidates)
+      are_candidates(held, required.members.key_at(done), unsafe, candidates)
     }
 
-    found.push(candidates_among(@stand_ins[@groups.members.key_at(group)], installed, unsafe))
+    found.push(candidates_for(held, required.members.key_at(group), unsafe))
   }
 
   found
@@ -274,44 +261,35 @@ spec fn can_meet(stand_ins: StandIns, unsafe: Groups, part: Str) -> Bool {
   stand_ins.has(part) and not unsafe.parts.has(part)
 }
 
-spec fn are_candidates(
-  stand_ins: StandIns,
-  installed: Groups,
-  unsafe: Groups,
-  groups: [Size],
-) -> Bool {
-  (every group in groups { group < installed.members.size })
-    and every position, part in installed.parts {
-      groups.has(installed.group_of[position]) == can_meet(stand_ins, unsafe, part)
+spec fn are_candidates(held: Holdings, part: Str, unsafe: Groups, groups: [Size]) -> Bool {
+  held.index.stand_ins.has(part)
+    and (every group in groups { group < held.installed.members.size })
+    and every position, other in held.installed.parts {
+      groups.has(held.installed.group_of[position])
+        == can_meet(held.index.stand_ins[part], unsafe, other)
     }
 }
 
-fn candidates_among(stand_ins: StandIns, installed: Groups, unsafe: Groups) -> List<Size> {
-  claim are_candidates(stand_ins, installed, unsafe, result)
+fn candidates_for(held: Holdings, part: Str, unsafe: Groups) -> List<Size> {
+  proved require held.index.stand_ins.has(part)
+  claim are_candidates(held, part, unsafe, result)
 
-  var groups = stand_ins.among(installed)
-  groups.retain(group => not unsafe.has(installed.members.key_at(group)))
-  groups
+  held.groups_for(part).filter(group => not unsafe.has(held.installed.members.key_at(group)))
 }
 
-fn Requirements.finding(
-  self,
-  part: Str,
-  installed: Groups,
-  unsafe: Groups,
-  chosen: Size?,
-) -> Finding {
-  proved require @stand_ins.has(part)
+fn finding_for(held: Holdings, part: Str, unsafe: Groups, chosen: Size?) -> Finding {
+  spec source = held.index.source
+  spec installed = held.installed.parts
+
+  proved require held.index.stand_ins.has(part)
   proved require if chosen is some(position) {
-    position < installed.parts.size
-      and can_meet(@stand_ins[part], unsafe, installed.parts[position])
+    position < installed.size and can_meet(held.index.stand_ins[part], unsafe, installed[position])
   }
 
-  claim position_of(result) == chosen,
-    are_sound(@source, [part], installed.parts, unsafe.parts, [result])
+  claim position_of(result) == chosen, are_sound(source, [part], installed, unsafe.parts, [result])
 
   position = chosen else return :missing(part)
-  parts = @stand_ins[part].chain_to(installed.part_at(position))
-  proof chain_moves_forward(@source, parts, part, installed.parts[position])
+  parts = held.index.stand_ins[part].chain_to(held.installed.part_at(position))
+  proof chain_moves_forward(source, parts, part, installed[position])
   :met(Chain { parts, position })
 }

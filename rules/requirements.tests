@@ -1,3 +1,4 @@
+import ./index { Index }
 import ./samples { Sample }
 
 fn found(
@@ -7,11 +8,13 @@ fn found(
   unsafe: [Text] = [],
 ) -> List<Text> {
   sample = Sample(replacements)
-  requirements = Requirements(required, Replacements.read(required, part => sample.entry(part)))
-  requirements.findings(Groups(installed), Groups(unsafe)).map(finding => match finding {
-    :met(chain) => "{chain.parts.join(">")} at {chain.position}"
-    :missing(part) => "no {part}"
-  })
+  index = Index(required, Replacements.read(required, part => sample.entry(part)))
+  groups = Groups(installed)
+  findings_for(Holdings(index, groups), Groups(required), Groups(unsafe))
+    .map(finding => match finding {
+      :met(chain) => "{chain.parts.join(">")} at {chain.position}"
+      :missing(part) => "no {part}"
+    })
 }
 
 test "each required part gets its chain, or is missing" {

@@ -1,9 +1,13 @@
+import ./groups { Groups }
+import ./index { Index }
+import ./replacements { Replacements }
 import ./samples { Sample }
 
 fn shown(parts: [Text], installed: [Text]) -> Text {
   sample = Sample([("A1", "A2"), ("A2", "A3"), ("A3", "A4"), ("B1", "B2")])
-  scope = Scope(parts, Replacements.read(parts, part => sample.entry(part)))
-  chain = scope.shortest_chain(Groups(installed)) else return "none"
+  index = Index(parts, Replacements.read(parts, part => sample.entry(part)))
+  groups = Groups(installed)
+  chain = shortest_chain(Holdings(index, groups), parts) else return "none"
   "{chain.parts.join(">")} at {chain.position}"
 }
 

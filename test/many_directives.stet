@@ -1,0 +1,76 @@
+// Checking 2,000 assemblies of 200 parts against 100 directives of a few parts each should take a
+// few seconds at most. Each case here runs under a limit on time and memory.
+
+import interchange { Assembly, Cycle, Directive, Entry, check_directives }
+import tasks
+
+const line_count = 200
+
+// The parts come in lines, and each is replaced by the next in its line.
+fn part(line: Int, age: Int) -> Text { "L{line % line_count}-{age}" }
+
+fn entry(number: Str, line_length: Int) -> Entry {
+  (line, rest) = number.cut('-')
+  age = rest?.to_int() else panic("each part has an age")
+  Entry { replaced_by: if age + 1 < line_length { ["{line}-{age + 1}"] } else { [] } }
+}
+
+// Each directive applies to every assembly, and only its last option can be met.
+fn directives() -> List<Directive> {
+  List.filled_by(100, i => Directive {
+    name: "AD-{i}",
+    applies_to: [part(i, 0), part(i + 1, 0), part(i + 2, 0)],
+    unsafe: [part(i, 0), part(i, 1), part(i + 1, 0)],
+    options: [
+      [part(i, 1), part(i + 3, 1), part(i + 4, 3)],
+      [part(i, 1), part(i + 5, 3), part(i + 6, 1)],
+      [part(i, 1), part(i + 7, 0), part(i + 8, 1)],
+    ],
+  })
+}
+
+// Each assembly has a part from every line. In every second assembly, one of them is unsafe.
+fn large_fleet(line_length: Int) -> Bool {
+  fleet = List.filled_by(2_000, i => Assembly {
+    name: "a{i}",
+    installed: List.filled_by(
+      200,
+      line => part(line, if i % 2 == 1 and line == i % 100 { 1 } else { 2 }),
+    ),
+  })
+
+  statuses = check_directives(directives(), fleet, number => entry(number, line_length))
+  statuses.count(status => status.is_compliant()) == 1_000
+    and statuses.all(status => status.directives.all(each => each.assessment is not none))
+}
+
+// No directive names the rivets, so they should cost no more for a hundred directives than for one.
+fn many_copies() -> Bool {
+  installed = List.filled(400_000, part(150, 0)) + List.filled_by(200, line => part(line, 2))
+  fleet = [Assembly { name: "panel", installed }]
+  check_directives(directives(), fleet, number => entry(number, 4))[0].is_compliant()
+}
+
+fn passes(name: Str, is_right: concurrent fn() -> Bool fails Cycle) -> Bool {
+  start = Clock.monotonic()
+  limits = tasks.Limits { cpu: :total(10s), memory: 1 << 30 }
+  was_right = tasks.isolated(limits: limits, is_right) catch tasks.StopReport(stop) {
+    Console.print("{name}: {stop}")
+    return false
+  }
+
+  Console.print(
+    if was_right { "{name}: {Clock.monotonic() - start}" } else { "{name}: wrong answer" }
+  )
+  was_right
+}
+
+fn main() -> u8 {
+  results = [
+    passes("short lines of replacements", () => large_fleet(4)),
+    passes("long lines of replacements", () => large_fleet(500)),
+    passes("many copies", many_copies),
+  ]
+
+  if results.has(false) { 1 } else { 0 }
+}
