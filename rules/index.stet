@@ -18,22 +18,68 @@ pub type Index {
     found.required == part and identical(found.source, @source)
   }
 
+  claim is_inverse(@named_by_stand_in, @stand_ins)
+
+spec fn lists(named_by_stand_in: Map<Text, List<Size>>, part: Str, named: Size) -> Bool {
+  named_by_stand_in.has(part) and named_by_stand_in[part].has(named)
+}
+
+spec fn is_for(stand_ins: Map<Text, StandIns>, part: Str, named: Size) -> Bool {
+  named < stand_ins.size and stand_ins.value_at(named).has(part)
+}
+
+spec fn is_inverse(
+  named_by_stand_in: Map<Text, List<Size>>,
+  stand_ins: Map<Text, StandIns>,
+) -> Bool {
+  every part: Text {
+    every named: Size {
+      lists(named_by_stand_in, part, named) == is_for(stand_ins, part, named)
+    }
+  }
+}
+
 pub fn Index.new(named: [Text], replacements: Replacements) -> Index {
   proved require every part in named { replacements.entries.has(part) }
   claim identical(result.source, replacements), result.has_all(named)
 
   var stand_ins = Map<Text, StandIns>(), named_by_stand_in = Map<Text, List<Size>>()
-  for part in named {
-    if stand_ins.has(part) { continue }
-    found = StandIns.find(replacements, part)
-    for stand_in, _ in found.previous {
-      named_by_stand_in.get_or_insert(stand_in, []).push(stand_ins.size)
+  for done, part in named {
+    invariant is_inverse(named_by_stand_in, stand_ins)
+    invariant every earlier in named[..done] { stand_ins.has(earlier) }
+    invariant every earlier, found in stand_ins {
+      found.required == earlier and identical(found.source, replacements)
     }
 
+    if stand_ins.has(part) { continue }
+    found = StandIns.find(replacements, part)
+    list_under(edit named_by_stand_in, found, stand_ins.size)
     stand_ins[part] = found
   }
 
   Index { source: proof_only(replacements), stand_ins, named_by_stand_in }
+}
+
+// Lists a named part under each of its stand-ins.
+fn list_under(edit named_by_stand_in: Map<Text, List<Size>>, found: StandIns, named: Size) {
+  claim every part: Text {
+    every other: Size {
+      lists(named_by_stand_in, part, other)
+        == (lists(old named_by_stand_in, part, other) or (other == named and found.has(part)))
+    }
+  }
+
+  for stand_in, _ in found.previous {
+    invariant every part: Text {
+      every other: Size {
+        lists(named_by_stand_in, part, other)
+          == (lists(old named_by_stand_in, part, other)
+            or (other == named and found.has(part) and not _rest.has(part)))
+      }
+    }
+
+    named_by_stand_in.get_or_insert(stand_in, []).push(named)
+  }
 }
 
 pub spec fn Index.has_all(self, parts: [Text]) -> Bool {
@@ -47,17 +93,59 @@ pub type Holdings {
   // For each named part, the installed groups that may stand in for it, in order.
   groups: List<List<Size>>,
 }
+  claim @groups.size == @index.stand_ins.size and every named, found in @groups {
+    every group: Size { found.has(group) == fits(@index, @installed, named, group) }
+  }
+
+spec fn fits(index: Index, installed: Groups, named: Int, group: Size) -> Bool {
+  0 <= named < index.stand_ins.size
+    and group < installed.members.size
+    and index.stand_ins.value_at(named).has(installed.members.key_at(group))
+}
 
 pub fn Holdings.new(index: Index, installed: Groups) -> Holdings {
   claim identical(result.index, index), identical(result.installed, installed)
 
   var groups = List.filled(index.stand_ins.size, List<Size>())
   for group in 0..installed.members.size {
+    invariant groups.size == index.stand_ins.size and every named, found in groups {
+      every other: Size {
+        found.has(other) == (other < group and fits(index, installed, named, other))
+      }
+    }
+
     all_named = index.named_by_stand_in.get(installed.members.key_at(group)) else continue
-    for named in all_named { groups[named].push(group) }
+    prove every named: Size { all_named.has(named) == fits(index, installed, named, group) } by {
+      prove lists(index.named_by_stand_in, installed.members.key_at(group), named)
+        == all_named.has(named)
+    }
+
+    add_to_each(edit groups, all_named, group)
   }
 
   Holdings { index, installed, groups }
+}
+
+fn add_to_each(edit groups: List<List<Size>>, all_named: [Size], group: Size) {
+  proved require every named in all_named { named < groups.size }
+  claim groups.size == (old groups).size and every named, found in groups {
+    every other: Size {
+      found.has(other)
+        == ((old groups)[named].has(other) or (other == group and all_named.has(Size(named))))
+    }
+  }
+
+  for done, next in all_named {
+    invariant groups.size == (old groups).size and every named, found in groups {
+      every other: Size {
+        found.has(other)
+          == ((old groups)[named].has(other)
+            or (other == group and all_named[..done].has(Size(named))))
+      }
+    }
+
+    groups[next].push(group)
+  }
 }
 
 // Returns the installed groups whose parts may stand in for a named part, in order.
