@@ -130,9 +130,14 @@ pub fn StandIns.find(replacements: Replacements, required: Str) -> StandIns {
 
 pub fn StandIns.has(self, part: Str) -> Bool { @previous.has(part) }
 
+pub spec fn StandIns.depth_of(self, part: Str) -> Int {
+  @depths.get(@previous.position(part) else -1) else -1
+}
+
 // Returns the number of steps in `chain_to(part)`, without building that chain.
 pub fn StandIns.steps_to(self, part: Str) -> Int {
   require @has(part)
+  claim result == @depth_of(part)
 
   @depths[@previous.position(part) else never]
 }
@@ -141,6 +146,7 @@ pub fn StandIns.steps_to(self, part: Str) -> Int {
 pub fn StandIns.chain_to(self, part: Str) -> List<Text> {
   require @has(part)
   claim is_chain(@source, result, @required, part), is_shortest(@source, result, @required, part)
+  claim result.size == @depth_of(part) + 1
 
   last = @previous.position(part) else never
   var at = last, parts: List<Text> = [part]
@@ -178,9 +184,9 @@ pub proof fn chain_ends_at_stand_in(stand_ins: StandIns, parts: [Text], to: Str)
 }
 
 // Any chain to a part has at least as many steps as the one that was found.
-proof fn chain_is_no_shorter(stand_ins: StandIns, parts: [Text], to: Str) {
+pub proof fn chain_is_no_shorter(stand_ins: StandIns, parts: [Text], to: Str) {
   require is_chain(stand_ins.source, parts, stand_ins.required, to)
-  claim stand_ins.previous.position(to) is some(at) and stand_ins.depths[at] < parts.size
+  claim stand_ins.has(to) and stand_ins.depth_of(to) < parts.size
   decreases parts.size
 
   if parts.size > 1 {
