@@ -11,7 +11,7 @@ import ./rules/catalog { ask, was_answer }
 import ./rules/requirements {
   findings_for, are_complete, are_sound, count_no_part_twice, miss_fewest,
 }
-import ./rules/directive { Judge }
+import ./rules/directive { Judge, chain_starts }
 import ./rules/groups { Groups }
 import ./rules/index { Holdings, Index }
 import ./rules/mixing { are_forbidden_pairs, forbidden_pairs, read_restrictions, was_restricted }
@@ -125,7 +125,7 @@ pub fn check_directives<E>(
   assemblies: [Assembly],
   lookup: readonly fn(Str) -> Entry fails E,
 ) -> List<Status> fails Cycle | E {
-  starts = directives.flat_map(each => each.chain_starts())
+  starts = chain_starts(directives)
   replacements = Replacements.read(starts, lookup)
 
   // The unsafe parts are asked about too, so that a strict lookup catches a mistyped one.

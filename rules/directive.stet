@@ -1,10 +1,13 @@
 // Judges one assembly by a whole directive: whether it applies, its options and its unsafe parts.
 
 import ./groups { Groups }
-import ./index { Holdings }
+import ./index { Holdings, Index }
+import ./replacements { Replacements }
 import ./report { Chain, Finding }
-import ./requirements { findings_for }
-import ./scope { shortest_chain }
+import ./requirements {
+  are_complete, are_sound, count_no_part_twice, findings_for, miss_fewest, partly_satisfy,
+}
+import ./scope { is_shortest_cover, shortest_chain }
 import ./status { Assessment, DirectiveStatus, UnsafePart }
 
 pub data Directive {
@@ -18,26 +21,186 @@ pub data Directive {
   options: List<List<Text>> = [],
 }
 
+pub spec fn is_chain_start(directive: Directive, part: Str) -> Bool {
+  directive.applies_to.has(part) or any option in directive.options { option.has(part) }
+}
+
+pub spec fn are_chain_starts(directives: [Directive], parts: [Text]) -> Bool {
+  every part: Text {
+    parts.has(part) == any directive in directives { is_chain_start(directive, part) }
+  }
+}
+
 // The parts whose replacements have to be read. Being unsafe doesn't make a part one of them.
-pub fn Directive.chain_starts(self) -> List<Text> {
-  var parts = copy @applies_to
-  for option in @options { parts.extend(option) }
+pub fn chain_starts(directives: [Directive]) -> List<Text> {
+  claim are_chain_starts(directives, result)
+
+  var parts = List<Text>()
+  for at, directive in directives {
+    invariant are_chain_starts(directives[..at], parts)
+
+    parts.extend(directive.applies_to)
+    for done, option in directive.options {
+      invariant every part: Text {
+        parts.has(part)
+          == ((any earlier in directives[..at] { is_chain_start(earlier, part) })
+            or directive.applies_to.has(part)
+            or any i in 0..done { directive.options[i].has(part) })
+      }
+
+      parts.extend(option)
+    }
+  }
+
   parts
+}
+
+// Says that a status is right for this directive, on an assembly with these parts.
+pub spec fn is_right_status(
+  replacements: Replacements,
+  directive: Directive,
+  installed: [Text],
+  status: DirectiveStatus,
+) -> Bool {
+  status.name == directive.name
+    and is_right_assessment(replacements, directive, installed, status.assessment)
+}
+
+spec fn is_right_assessment(
+  replacements: Replacements,
+  directive: Directive,
+  installed: [Text],
+  assessment: Assessment?,
+) -> Bool {
+  if assessment is some(found) {
+    is_shortest_cover(replacements, directive.applies_to, installed, found.applies)
+      and (found.applies is none) == (directive.applies_to.size == 0)
+      and found.option_count == directive.options.size
+      and is_best_option(replacements, directive, installed, found.option, found.findings)
+      and are_unsafe_parts(directive.unsafe, installed, found.unsafe_parts)
+  } else {
+    directive.applies_to.size > 0
+      and is_shortest_cover(replacements, directive.applies_to, installed, none)
+  }
+}
+
+// The findings are right for the option that's shown. However the parts were shared out, a later
+// option would have as many missing, and an earlier one would have more.
+spec fn is_best_option(
+  replacements: Replacements,
+  directive: Directive,
+  installed: [Text],
+  option: Size?,
+  findings: [Finding],
+) -> Bool {
+  if option is some(best) {
+    best < directive.options.size
+      and are_right_findings(
+        replacements,
+        directive.options[best],
+        installed,
+        directive.unsafe,
+        findings,
+      )
+      and every i, other in directive.options {
+        misses_at_least(
+          replacements,
+          other,
+          installed,
+          directive.unsafe,
+          missing(findings) + if i < best { 1 } else { 0 },
+        )
+      }
+  } else {
+    directive.options.size == 0 and findings.size == 0
+  }
+}
+
+spec fn are_right_findings(
+  replacements: Replacements,
+  required: [Text],
+  installed: [Text],
+  unsafe: [Text],
+  findings: [Finding],
+) -> Bool {
+  are_sound(replacements, required, installed, unsafe, findings)
+    and count_no_part_twice(findings)
+    and are_complete(replacements, required, installed, unsafe, findings)
+    and miss_fewest(replacements, required, installed, unsafe, findings)
+}
+
+spec fn missing(findings: [Finding]) -> Int {
+  findings.size - findings.count(finding => finding is :met(_))
+}
+
+spec fn misses_at_least(
+  replacements: Replacements,
+  required: [Text],
+  installed: [Text],
+  unsafe: [Text],
+  count: Int,
+) -> Bool {
+  every chains: List<Chain?> {
+    if partly_satisfy(replacements, required, installed, unsafe, chains) {
+      count <= required.size - chains.count(chain => chain is not none)
+    }
+  }
+}
+
+// Says that these are just the unsafe numbers that are installed, each once, with all its copies.
+spec fn are_unsafe_parts(unsafe: [Text], installed: [Text], found: [UnsafePart]) -> Bool {
+  (every each in found { unsafe.has(each.part) and has_every_copy(installed, each) })
+    and (every i in 0..found.size {
+      every j in 0..i { found[i].part != found[j].part }
+    })
+    and every part in installed {
+      if unsafe.has(part) {
+        any each in found { each.part == part }
+      }
+    }
+}
+
+spec fn has_every_copy(installed: [Text], found: UnsafePart) -> Bool {
+  found.positions.size > 0
+    and (every i, position in found.positions {
+      position < installed.size
+        and installed[position] == found.part
+        and every j in 0..i { found.positions[j] < position }
+    })
+    and every position, part in installed {
+      if part == found.part { found.positions.has(Size(position)) }
+    }
 }
 
 // A directive with its parts grouped by number, which is done once for the whole fleet.
 pub type Judge { pub readonly directive: Directive, unsafe: Groups, options: List<Groups> }
+  claim @unsafe.parts == @directive.unsafe
+  claim @options.size == @directive.options.size
+    and every i, option in @options { option.parts == @directive.options[i] }
 
 pub fn Judge.new(directive: Directive) -> Judge {
+  claim identical(result.directive, directive)
+
   options = directive.options.map(option => Groups(option))
   Judge { directive, unsafe: Groups(directive.unsafe), options }
 }
 
+pub spec fn is_indexed(directive: Directive, index: Index) -> Bool {
+  index.has_all(directive.applies_to)
+    and every option in directive.options { index.has_all(option) }
+}
+
 pub fn Judge.status(self, held: Holdings) -> DirectiveStatus {
+  proved require is_indexed(@directive, held.index)
+  claim is_right_status(held.index.source, @directive, held.installed.parts, result)
+
   DirectiveStatus { name: @directive.name, assessment: @assess(held) }
 }
 
 fn Judge.assess(self, held: Holdings) -> Assessment? {
+  proved require is_indexed(@directive, held.index)
+  claim is_right_assessment(held.index.source, @directive, held.installed.parts, result)
+
   applies = shortest_chain(held, @directive.applies_to)
   if applies is none and not @directive.applies_to.is_empty() { return none }
 
@@ -53,9 +216,44 @@ fn Judge.assess(self, held: Holdings) -> Assessment? {
 
 // Returns the option with the fewest missing parts, the earliest in a tie, and its findings.
 fn Judge.best_option(self, held: Holdings) -> (Size?, List<Finding>) {
+  spec source = held.index.source
+  spec installed = held.installed.parts
+
+  proved require is_indexed(@directive, held.index)
+  claim is_best_option(source, @directive, installed, result.0, result.1)
+
   var best: Size? = none, best_findings = List<Finding>()
   for option, required in @options {
+    invariant if best is some(at) {
+      at < option
+        and are_right_findings(
+          source,
+          @directive.options[at],
+          installed,
+          @directive.unsafe,
+          best_findings,
+        )
+        and every i in 0..option {
+          misses_at_least(
+            source,
+            @directive.options[i],
+            installed,
+            @directive.unsafe,
+            missing(best_findings) + if i < at { 1 } else { 0 },
+          )
+        }
+    } else {
+      option == 0 and best_findings.size == 0
+    }
+
     findings = findings_for(held, required, @unsafe)
+    prove misses_at_least(
+      source,
+      @directive.options[option],
+      installed,
+      @directive.unsafe,
+      missing(findings),
+    )
     if best is none or missing_count(findings) < missing_count(best_findings) {
       best = option
       best_findings = findings
@@ -65,11 +263,33 @@ fn Judge.best_option(self, held: Holdings) -> (Size?, List<Finding>) {
   (best, best_findings)
 }
 
-fn missing_count(findings: [Finding]) -> Int { findings.count(finding => finding is :missing(_)) }
+fn missing_count(findings: [Finding]) -> Int {
+  claim result == missing(findings)
+
+  findings.count(finding => finding is :missing(_))
+}
 
 fn unsafe_parts(unsafe: Groups, installed: Groups) -> List<UnsafePart> {
+  claim are_unsafe_parts(unsafe.parts, installed.parts, result)
+
   var found = List<UnsafePart>()
   for part, _ in unsafe.members {
+    invariant every each in found {
+      unsafe.parts.has(each.part)
+        and has_every_copy(installed.parts, each)
+        and not _rest.has(each.part)
+    }
+
+    invariant every i in 0..found.size {
+      every j in 0..i { found[i].part != found[j].part }
+    }
+
+    invariant every other in installed.parts {
+      if unsafe.members.has(other) and not _rest.has(other) {
+        any each in found { each.part == other }
+      }
+    }
+
     if installed.members.get(part) is some(positions) { found.push(UnsafePart { part, positions }) }
   }
 

@@ -1,10 +1,8 @@
-import ./index { Index }
-import ./replacements { Replacements }
 import ./samples { Sample }
 
 fn judged(directive: Directive, installed: [Text]) -> DirectiveStatus {
   sample = Sample([("A1", "A2"), ("A2", "A3")])
-  named = directive.chain_starts()
+  named = chain_starts([directive])
   index = Index(named, Replacements.read(named, part => sample.entry(part)))
   groups = Groups(installed)
   Judge(directive).status(Holdings(index, groups))

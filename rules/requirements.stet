@@ -90,7 +90,7 @@ pub spec fn are_complete(
 }
 
 // Says that these chains meet some of the required parts, each with a different installed part.
-spec fn partly_satisfy(
+pub spec fn partly_satisfy(
   replacements: Replacements,
   required: [Text],
   installed: [Text],
