@@ -8,15 +8,21 @@ must only panic explicitly
 must terminate
 
 import ./rules/catalog { ask, was_answer }
-import ./rules/requirements {
-  findings_for, are_complete, are_sound, count_no_part_twice, miss_fewest,
+import ./rules/chains { is_step, route_is_chain }
+import ./rules/directive {
+  Judge, are_chain_starts, chain_makes_it_apply, chain_starts, is_chain_start, is_indexed,
+  is_right_status, met_leaves_nothing,
 }
-import ./rules/directive { Judge, chain_starts }
 import ./rules/groups { Groups }
 import ./rules/index { Holdings, Index }
 import ./rules/mixing { are_forbidden_pairs, forbidden_pairs, read_restrictions, was_restricted }
-import ./rules/replacements { Replacements, was_listed, was_listed_as_cycle, was_named }
+import ./rules/replacements {
+  Replacements, was_listed, was_listed_as_cycle, was_listed_as_route, was_named,
+}
 import ./rules/report
+import ./rules/requirements {
+  are_complete, are_sound, count_no_part_twice, findings_for, miss_fewest,
+}
 import ./rules/status
 
 pub type Entry = catalog.Entry
@@ -125,28 +131,189 @@ pub fn check_directives<E>(
   assemblies: [Assembly],
   lookup: readonly fn(Str) -> Entry fails E,
 ) -> List<Status> fails Cycle | E {
+  claim if succeeds {
+    result.size == assemblies.size
+      and every i in 0..result.size { result[i].assembly == assemblies[i].name }
+  }
+
+  // No part is asked about twice, none is made up, and none that a directive names is left out.
+  claim before ask(part, _) { ask(part, _) never called }
+  claim before ask(part, _) {
+    was_named([], part)
+      or (any each in directives { is_chain_start(each, part) or each.unsafe.has(part) })
+      or any assembly in assemblies { assembly.installed.has(part) }
+  }
+
+  claim if succeeds {
+    every each in directives {
+      every part: Text {
+        if is_chain_start(each, part) or each.unsafe.has(part) { ask(part, _) returned _ }
+      }
+    }
+  }
+
+  // Each status is exactly right for the replacements and the restrictions that the lookup gave.
+  claim if succeeds {
+    any Replacements.read(starts, _) returned replacements {
+      are_chain_starts(directives, starts)
+        and are_answers(replacements, starts)
+        and every i in 0..assemblies.size {
+          are_right_statuses(
+            replacements,
+            directives,
+            assemblies[i].installed,
+            result[i].directives,
+          )
+        }
+    }
+  }
+
+  claim if succeeds {
+    any read_restrictions(_, _, _) returned restrictions {
+      every i in 0..assemblies.size {
+        are_forbidden_pairs(restrictions, assemblies[i].installed, result[i].forbidden_pairs)
+          and every part in assemblies[i].installed {
+            restrictions.has(part) and was_restricted(part, restrictions[part])
+          }
+      }
+    }
+  }
+
+  claim if fails Cycle { parts } {
+    any chain_starts(_) returned starts {
+      are_chain_starts(directives, starts) and was_listed_as_cycle(starts, parts)
+    }
+  }
+
+  // The harm to rule out is a directive that's overlooked, or an unsafe assembly that passes. These
+  // go by the lookup's own answers.
+  claim if succeeds {
+    every i in 0..assemblies.size {
+      every j, each in directives {
+        if was_covered(each, assemblies[i].installed) {
+          result[i].directives[j].assessment is not none
+        }
+      }
+    }
+  }
+
+  claim if succeeds {
+    every i in 0..assemblies.size {
+      if result[i].is_compliant() {
+        mixes_safely(assemblies[i].installed) and every j, each in directives {
+          if result[i].directives[j].assessment is some(found) {
+            (every part in assemblies[i].installed { not each.unsafe.has(part) })
+              and has_an_option(each, assemblies[i].installed, found)
+          }
+        }
+      }
+    }
+  }
+
   starts = chain_starts(directives)
   replacements = Replacements.read(starts, lookup)
 
   // The unsafe parts are asked about too, so that a strict lookup catches a mistyped one.
-  var parts = installed_parts(assemblies)
-  for each in directives { parts.extend(each.unsafe) }
+  parts = installed_or_unsafe_parts(assemblies, directives)
   restrictions = read_restrictions(parts, replacements.entries, lookup)
 
   index = Index(starts, replacements)
   judges = directives.map(each => Judge(each))
   var statuses = List<Status>()
-  for assembly in assemblies {
+  for done, assembly in assemblies {
+    invariant statuses.size == done
+    invariant every i in 0..done { statuses[i].assembly == assemblies[i].name }
+    invariant every i in 0..done {
+      are_right_statuses(index.source, directives, assemblies[i].installed, statuses[i].directives)
+    }
+
+    invariant every i in 0..done {
+      are_forbidden_pairs(restrictions, assemblies[i].installed, statuses[i].forbidden_pairs)
+    }
+
     installed = Groups(assembly.installed)
     held = Holdings(index, installed)
     statuses.push(Status {
       assembly: assembly.name,
-      directives: judges.map(judge => judge.status(held)),
+      directives: judge_all(judges, held),
       forbidden_pairs: forbidden_pairs(restrictions, installed),
     })
   }
 
+  // The steps that the lookup listed are the ones that were followed.
+  prove every older: Text {
+    every newer: Text {
+      if replacements.entries.has(older) {
+        was_listed(older, newer) == is_step(replacements, older, newer)
+      }
+    }
+  }
+
+  prove every i in 0..assemblies.size {
+    every j, each in directives {
+      every route: List<Text> {
+        if was_listed_as_route(route)
+            and each.applies_to.has(route[0])
+            and assemblies[i].installed.has(route[route.size - 1]) {
+          statuses[i].directives[j].assessment is not none
+        }
+      }
+    }
+  } by {
+    route_is_chain(replacements, route)
+    chain_makes_it_apply(
+      replacements,
+      each,
+      assemblies[i].installed,
+      statuses[i].directives[j],
+      route,
+    )
+  }
+
+  prove every i in 0..assemblies.size {
+    every j, each in directives {
+      if statuses[i].is_compliant() and statuses[i].directives[j].assessment is some(found) {
+        (every part in assemblies[i].installed { not each.unsafe.has(part) })
+          and has_an_option(each, assemblies[i].installed, found)
+      }
+    }
+  } by {
+    met_leaves_nothing(replacements, each, assemblies[i].installed, statuses[i].directives[j])
+    if statuses[i].directives[j].assessment is some(met) and met.option is some(shown) {
+      prove are_sound(
+        replacements,
+        each.options[shown],
+        assemblies[i].installed,
+        each.unsafe,
+        met.findings,
+      )
+      prove every finding in met.findings { finding is :met(_) }
+      prove has_every_part(each.options[shown], assemblies[i].installed, met.findings)
+    }
+  }
+
   statuses
+}
+
+fn judge_all(judges: [Judge], held: Holdings) -> List<DirectiveStatus> {
+  proved require every judge in judges { is_indexed(judge.directive, held.index) }
+  claim result.size == judges.size and every i, judge in judges {
+    is_right_status(held.index.source, judge.directive, held.installed.parts, result[i])
+  }
+
+  judges.map(judge => judge.status(held))
+}
+
+fn installed_or_unsafe_parts(assemblies: [Assembly], directives: [Directive]) -> Set<Text> {
+  claim every part: Text {
+    result.has(part)
+      == ((any assembly in assemblies { assembly.installed.has(part) })
+        or any each in directives { each.unsafe.has(part) })
+  }
+
+  var parts = installed_parts(assemblies)
+  for each in directives { parts.extend(each.unsafe) }
+  parts
 }
 
 fn installed_parts(assemblies: [Assembly]) -> Set<Text> {
@@ -179,6 +346,34 @@ spec fn has_right_findings(
     and count_no_part_twice(report.findings)
     and are_complete(replacements, required, installed, [], report.findings)
     and miss_fewest(replacements, required, installed, [], report.findings)
+}
+
+spec fn are_right_statuses(
+  replacements: Replacements,
+  directives: [Directive],
+  installed: [Text],
+  statuses: [DirectiveStatus],
+) -> Bool {
+  statuses.size == directives.size
+    and every i, each in directives { is_right_status(replacements, each, installed, statuses[i]) }
+}
+
+// The directive is for every assembly, or steps that the lookup listed lead from a part that it
+// applies to, to an installed one. There may be no steps at all.
+spec fn was_covered(each: Directive, installed: [Text]) -> Bool {
+  each.applies_to.size == 0 or any route: List<Text> {
+    was_listed_as_route(route)
+      and each.applies_to.has(route[0])
+      and installed.has(route[route.size - 1])
+  }
+}
+
+// The assembly has every part of the option that's shown, unless there are no options.
+spec fn has_an_option(each: Directive, installed: [Text], found: Assessment) -> Bool {
+  each.options.size == 0
+    or (found.option is some(shown)
+      and shown < each.options.size
+      and has_every_part(each.options[shown], installed, found.findings))
 }
 
 // Each required part leads to an installed part of its own, by steps that the lookup listed.

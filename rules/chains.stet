@@ -214,3 +214,15 @@ pub proof fn chain_moves_forward(replacements: Replacements, parts: [Text], from
     }
   }
 }
+
+// The entries include all that they lead to, so a route that starts among them never leaves them.
+pub proof fn route_is_chain(replacements: Replacements, route: [Text]) {
+  require route.size > 0 and replacements.entries.has(route[0])
+  require every i in 1..route.size {
+    if replacements.entries.has(route[i - 1]) { is_step(replacements, route[i - 1], route[i]) }
+  }
+
+  claim is_chain(replacements, route, route[0], route[route.size - 1])
+
+  prove every i in 0..route.size { replacements.entries.has(route[i]) }
+}

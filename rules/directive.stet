@@ -1,5 +1,6 @@
 // Judges one assembly by a whole directive: whether it applies, its options and its unsafe parts.
 
+import ./chains { is_chain }
 import ./groups { Groups }
 import ./index { Holdings, Index }
 import ./replacements { Replacements }
@@ -7,7 +8,7 @@ import ./report { Chain, Finding }
 import ./requirements {
   are_complete, are_sound, count_no_part_twice, findings_for, miss_fewest, partly_satisfy,
 }
-import ./scope { is_shortest_cover, shortest_chain }
+import ./scope { covers, is_shortest_cover, shortest_chain }
 import ./status { Assessment, DirectiveStatus, UnsafePart }
 
 pub data Directive {
@@ -294,4 +295,37 @@ fn unsafe_parts(unsafe: Groups, installed: Groups) -> List<UnsafePart> {
   }
 
   found
+}
+
+// A directive applies if any chain leads from one of its parts to an installed one.
+pub proof fn chain_makes_it_apply(
+  replacements: Replacements,
+  directive: Directive,
+  installed: [Text],
+  status: DirectiveStatus,
+  parts: List<Text>,
+) {
+  require is_right_status(replacements, directive, installed, status)
+  require parts.size > 0 and is_chain(replacements, parts, parts[0], parts[parts.size - 1])
+  require directive.applies_to.has(parts[0]) and installed.has(parts[parts.size - 1])
+  claim status.assessment is not none
+
+  if installed.find(parts[parts.size - 1]) is some(position) {
+    prove covers(replacements, directive.applies_to, installed, Chain { parts, position })
+  }
+}
+
+// A directive that's met has no unsafe part installed, and a chain for each part of its option.
+pub proof fn met_leaves_nothing(
+  replacements: Replacements,
+  directive: Directive,
+  installed: [Text],
+  status: DirectiveStatus,
+) {
+  require is_right_status(replacements, directive, installed, status)
+  require status.verdict() is not :not_met
+  claim if status.assessment is some(found) {
+    (every part in installed { not directive.unsafe.has(part) })
+      and every finding in found.findings { finding is :met(_) }
+  }
 }

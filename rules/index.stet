@@ -97,10 +97,11 @@ pub type Holdings {
     every group: Size { found.has(group) == fits(@index, @installed, named, group) }
   }
 
+// This avoids `key_at`, which a proof would have to assume returns.
 spec fn fits(index: Index, installed: Groups, named: Int, group: Size) -> Bool {
   0 <= named < index.stand_ins.size
     and group < installed.members.size
-    and index.stand_ins.value_at(named).has(installed.members.key_at(group))
+    and index.stand_ins.value_at(named).has(installed.members.entry_list()[group].key)
 }
 
 pub fn Holdings.new(index: Index, installed: Groups) -> Holdings {

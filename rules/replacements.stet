@@ -36,7 +36,7 @@ pub spec fn was_listed(older: Str, newer: Str) -> Bool {
   any ask(part, _) returned entry { part == older and entry.replaced_by.has(newer) }
 }
 
-spec fn was_listed_as_route(parts: [Text]) -> Bool {
+pub spec fn was_listed_as_route(parts: [Text]) -> Bool {
   parts.size > 0 and every i in 1..parts.size { was_listed(parts[i - 1], parts[i]) }
 }
 
