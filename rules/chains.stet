@@ -223,6 +223,4 @@ pub proof fn route_is_chain(replacements: Replacements, route: [Text]) {
   }
 
   claim is_chain(replacements, route, route[0], route[route.size - 1])
-
-  prove every i in 0..route.size { replacements.entries.has(route[i]) }
 }

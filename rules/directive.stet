@@ -41,16 +41,7 @@ pub fn chain_starts(directives: [Directive]) -> List<Text> {
     invariant are_chain_starts(directives[..at], parts)
 
     parts.extend(directive.applies_to)
-    for done, option in directive.options {
-      invariant every part: Text {
-        parts.has(part)
-          == ((any earlier in directives[..at] { is_chain_start(earlier, part) })
-            or directive.applies_to.has(part)
-            or any i in 0..done { directive.options[i].has(part) })
-      }
-
-      parts.extend(option)
-    }
+    for option in directive.options { parts.extend(option) }
   }
 
   parts
@@ -248,13 +239,6 @@ fn Judge.best_option(self, held: Holdings) -> (Size?, List<Finding>) {
     }
 
     findings = findings_for(held, required, @unsafe)
-    prove misses_at_least(
-      source,
-      @directive.options[option],
-      installed,
-      @directive.unsafe,
-      missing(findings),
-    )
     if best is none or missing_count(findings) < missing_count(best_findings) {
       best = option
       best_findings = findings

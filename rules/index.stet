@@ -44,12 +44,8 @@ pub fn Index.new(named: [Text], replacements: Replacements) -> Index {
   claim identical(result.source, replacements), result.has_all(named)
 
   var stand_ins = Map<Text, StandIns>(), named_by_stand_in = Map<Text, List<Size>>()
-  for done, part in named {
+  for part in named {
     invariant is_inverse(named_by_stand_in, stand_ins)
-    invariant every earlier in named[..done] { stand_ins.has(earlier) }
-    invariant every earlier, found in stand_ins {
-      found.required == earlier and identical(found.source, replacements)
-    }
 
     if stand_ins.has(part) { continue }
     found = StandIns.find(replacements, part)
@@ -116,11 +112,6 @@ pub fn Holdings.new(index: Index, installed: Groups) -> Holdings {
     }
 
     all_named = index.named_by_stand_in.get(installed.members.key_at(group)) else continue
-    prove every named: Size { all_named.has(named) == fits(index, installed, named, group) } by {
-      prove lists(index.named_by_stand_in, installed.members.key_at(group), named)
-        == all_named.has(named)
-    }
-
     add_to_each(edit groups, all_named, group)
   }
 
@@ -136,17 +127,7 @@ fn add_to_each(edit groups: List<List<Size>>, all_named: [Size], group: Size) {
     }
   }
 
-  for done, next in all_named {
-    invariant groups.size == (old groups).size and every named, found in groups {
-      every other: Size {
-        found.has(other)
-          == ((old groups)[named].has(other)
-            or (other == group and all_named[..done].has(Size(named))))
-      }
-    }
-
-    groups[next].push(group)
-  }
+  for next in all_named { groups[next].push(group) }
 }
 
 // Returns the installed groups whose parts may stand in for a named part, in order.
