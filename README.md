@@ -1,6 +1,8 @@
 # interchange
 Decides whether the parts installed on aircraft assemblies satisfy an airworthiness directive, even when newer part numbers have superseded the ones that it names. For each assembly, it shows the replacement chains that it relied on, and names any missing part or forbidden pair.
 
+`check` takes one list of required parts. `check_directives` takes [whole directives](#whole-directives), which also say which assemblies they cover, which parts must come off, and what options there are.
+
 Add it to your project with `stet add PATH/TO/THIS/FOLDER parts/interchange`. Then:
 
 ```stet
@@ -41,9 +43,9 @@ spare: NOT COMPLIANT
   missing: PUMP-1
 ```
 
-demo/main.stet is a longer example, which also handles a cycle. Build it with `stet build demo/main.stet -o tmp/demo`.
+demo/main.stet is a longer example, which makes both calls, writes a work order and handles a cycle. Build it with `stet build demo/main.stet -o tmp/demo`.
 
-## Calling it
+## Calling `check`
 `check(required, assemblies, lookup)` returns a `Report` for each assembly, in order.
 
 - **Each required part needs an installed part of its own.** To require two of a part, list it twice. A part meets a requirement for its own number first, and the rest are shared out so that as few as possible are missing.
@@ -59,10 +61,89 @@ demo/main.stet is a longer example, which also handles a cycle. Build it with `s
 | `missing_parts()` | Just the missing ones |
 | `forbidden_pairs` | Each pair once, as `first` and `second` |
 
-Checking 20,000 assemblies of 200 parts against 20 required parts takes a little over a second. Copies of a part are cheap, so an assembly of 400,000 rivets takes a fraction of a second. What costs more is different part numbers: an assembly's time usually grows as its numbers times the required ones. It grows faster if thousands of them can stand in for each other, and 2,000 in one line of replacements can take several seconds.
+Checking 20,000 assemblies of 200 parts against 20 required parts takes about a second. Copies of a part are cheap, so an assembly of 400,000 rivets takes a fraction of a second. What costs more is different part numbers: an assembly's time usually grows with its numbers, the required ones, and how many of the first can stand in for each of the second. It grows faster if thousands of them can stand in for each other, and 2,000 in one line of replacements can take several seconds.
+
+## Whole directives
+`check_directives(directives, assemblies, lookup)` returns a `Status` for each assembly, in order.
+
+```stet
+import parts/interchange { Assembly, Directive, Entry }
+
+data UnknownPart { part: Text }
+
+fn main() {
+  var catalog = Map<Text, Entry>()
+  catalog["PUMP-1"] = Entry { replaced_by: ["PUMP-2"] }
+  catalog["PUMP-2"] = Entry { replaced_by: ["PUMP-3"] }
+  for part in ["PUMP-3", "UNIT-9", "HINGE"] { catalog[part] = Entry {} }
+
+  directives = [
+    Directive {
+      name: "AD-1",
+      applies_to: ["PUMP-1"],
+      unsafe: ["PUMP-1"],
+      options: [["PUMP-2"], ["UNIT-9"]],
+    },
+  ]
+
+  fleet = [
+    Assembly { name: "half", installed: ["PUMP-1", "PUMP-2"] },
+    Assembly { name: "done", installed: ["PUMP-3"] },
+    Assembly { name: "door", installed: ["HINGE"] },
+  ]
+
+  statuses = interchange.check_directives(directives, fleet, part => catalog.get(part)
+      else fail UnknownPart { part })
+  for status in statuses { Console.print("{status}") }
+}
+```
+
+It prints:
+
+```text
+half: NOT COMPLIANT
+  AD-1: NOT MET
+    applies: PUMP-1
+    option 1 of 2
+    met: PUMP-2
+    unsafe: PUMP-1 (1 installed)
+done: compliant
+  AD-1: met
+    applies: PUMP-1 -> PUMP-2 -> PUMP-3
+    option 1 of 2
+    met: PUMP-2 -> PUMP-3
+door: compliant
+  AD-1: not applicable
+```
+
+A list that you leave out is empty.
+
+- **`applies_to`.** A directive applies to an assembly that holds one of these parts, or a part that a chain of replacements leads to from one. That part may still meet a requirement. With an empty list, it applies to every assembly.
+- **`unsafe`.** Just these exact numbers must come off. An unsafe part meets none of this directive's requirements, but a chain may pass through its number. Holding one doesn't by itself make the directive apply.
+- **`options`.** Each is a list of required parts, judged as `check` does. They can't be combined. The status shows the one with the fewest missing parts, the earliest in a tie. With no options, nothing is required.
+- **A directive that applies is met** if the option shown has nothing missing, and none of its unsafe parts is installed. Each is judged alone, so one installed part may serve several.
+- **The lookup** is as for `check`. It's asked about every part that's installed or that a directive names, so a strict one catches a mistyped number. An unsafe part's replacements aren't followed just because it's unsafe.
+- **It fails** with your lookup's own failure, or with a `Cycle` that a part under `applies_to` or in any option leads to, even if that directive applies to nothing. Then there are no statuses.
+
+| In a `Status` | What it is |
+|-|-|
+| `assembly`, `forbidden_pairs` | As in a `Report` |
+| `is_compliant()` | True if every directive that applies is met, and no pair is forbidden |
+| `directives` | A `DirectiveStatus` for each, in order. It has a `name`, a `verdict()` of `:met`, `:not_met` or `:not_applicable`, and an `assessment`, which is none if it doesn't apply |
+
+| In an `Assessment` | What it is |
+|-|-|
+| `applies` | A shortest chain that makes the directive apply, with its `position` in `installed`. It's none if the directive applies to every assembly |
+| `option`, `option_count` | Which option is shown, or none if there are none, and how many there are. `option` counts from 0, as positions do, and is printed from 1 |
+| `findings` | As in a `Report`, for that option |
+| `unsafe_parts` | Each unsafe number that's installed, once and in the directive's order, as its `part` and the `positions` of its copies |
+
+Checking 2,000 assemblies of 200 parts against 100 directives, each of which lists 15 parts, takes about a second and a half. It takes longer if most of an assembly's part numbers can stand in for each listed part: with all 200 in one line of replacements, five listed parts take over two seconds.
 
 ## What's proved
-"The catalog" here means the answers that your lookup gave during the call. It's never asked about a part twice, so there's just one answer for each. Whenever `check` returns reports:
+"The catalog" here means the answers that your lookup gave during the call. It's never asked about a part twice, so there's just one answer for each.
+
+Whenever `check` returns reports:
 - A compliant assembly has a different installed part for each required part, with a chain from the one that's required to the one that's installed.
 - Every step in a chain is an entry in the catalog, from the older part to the newer. A chain never repeats a part, and none of its parts is listed as a replacement for a later one.
 - No shorter chain joins the same two parts. Another installed part may have had a shorter one.
@@ -71,26 +152,37 @@ Checking 20,000 assemblies of 200 parts against 20 required parts takes a little
 - No other choice of chains would meet more of the required parts. So a part is called missing only if the directive can't be satisfied, and then every installed part that could stand in for it meets another requirement.
 - `is_compliant()` is true exactly when no part is missing and no pair is forbidden, and `missing_parts()` has just the missing parts.
 
-And for every call:
-- A cycle that it reports is in the catalog, step by step, and a required part leads to it.
-- It only asks about parts that are required, installed, or named in an answer as a replacement. With no part asked about twice, it can't go round a cycle.
+Whenever `check_directives` returns statuses:
+- An assembly is never compliant while it holds a part that a directive which applies to it calls unsafe.
+- A directive is called not applicable exactly when it lists parts to apply to, and the assembly holds none of them, and no replacement for one. Otherwise no chain from any of those to any installed part is shorter than the one that's shown.
+- What's said above of chains, missing parts and forbidden pairs holds here too. The required parts are those of the option shown, and the directive's unsafe parts meet none of them.
+- However the parts were shared out, no other option would have fewer missing, and no earlier one as few.
+- `unsafe_parts` has each of the directive's unsafe numbers that's installed, once, with the position of every copy, and nothing else.
+- The lookup was asked about every part that a directive names, and no part under `applies_to` or in an option leads into a cycle.
+- `verdict()` and `is_compliant()` follow from those facts by the rules above.
+
+And for every call of either:
+- A cycle that it reports is in the catalog, step by step. A required part leads to it, or one under `applies_to` or in an option.
+- It only asks about parts that are required or in a directive, installed, or named in an answer as a replacement. With no part asked about twice, it can't go round a cycle.
 - Each of its loops ends, and no index or sum in it can go out of range. It has no call of `panic`.
 
 ### Where the proofs stop
 - **Your lookup is your own.** It may panic or never return. If it makes up new replacements without end, the check runs out of memory.
 - **A live catalog isn't frozen.** Two parts' entries may be read before and after someone's edit, and a verdict rests on both. If that matters, have the lookup read a snapshot, or within one transaction.
-- **A cycle that no required part leads to** isn't reported, even among the installed parts.
+- **A cycle that no required part leads to,** and none under `applies_to` or in an option, isn't reported, even among the installed or unsafe parts.
 - **The claims see the questions that go through `ask`** in rules/catalog.stet. That `ask` hands them to your lookup unchanged, and that nothing else calls the lookup, is only tested.
 - **They're proved for a lookup that can't fail, and one that fails with an Int.** The package only passes a failure on, so if your lookup fails with a `Cycle` of its own, nothing is proved of that cycle.
 - Nothing is proved about time or memory.
 
 ## What the compiler checks
-Checking never changes the catalog. The package uses no file or other port of its own, and the compiler refuses a lookup that edits a variable, writes a file or calls an operation that isn't `readonly`. test/readonly_lookup.sh tries all three. If a host provides your `readonly` operation, the compiler takes its word for that. In a web page, Stet's `readonly` stops less, and allows a plain request (`stet doc 16.3`).
+Checking never changes the catalog. The package uses no file or other port of its own, and the compiler refuses a lookup that edits a variable, writes a file or calls an operation that isn't `readonly`. test/readonly_lookup.sh tries all three on both calls. If a host provides your `readonly` operation, the compiler takes its word for that. In a web page, Stet's `readonly` stops less, and allows a plain request (`stet doc 16.3`).
 
 ## What's only tested
 - That a part meets a requirement for its own number first, the order of `missing_parts()`, and the printed text. These are tried on random directives of up to 40 parts (tests/wide.tests).
+- The order of `unsafe_parts`, that an unsafe part's replacements aren't followed, and that a part meets its own number first within an option (tests/model.tests). A status's printed text is tried on examples (tests/directives.tests).
 - That a reported cycle repeats no part but its first, and that your lookup's failure is passed on unchanged.
-- That the claims say what was meant. Reports are compared with a model that tries every possibility on five part numbers, even when each question gets a new answer (tests/model.tests).
+- That the claims say what was meant. Reports and statuses are compared with a model that tries every possibility on five part numbers, even when each question gets a new answer (tests/model.tests).
 - That `stet add` warns of no panic or endless loop (slow/added_to_a_project.sh). That takes a minute on a new machine, so it's run by hand, from this folder.
 - Large inputs, such as a catalog with 500,000 parts in one line of replacements (test/large.stet).
 - That thousands of copies of each part, in any order, fit within limits on time and memory (test/many_copies.stet).
+- That 2,000 assemblies and 100 directives fit within limits on time and memory, even with 500 parts in each line of replacements (test/many_directives.stet).

@@ -1,8 +1,23 @@
-// Checks three fuel pump assemblies against a directive, and then meets a catalog with a cycle.
+// Checks three fuel pump assemblies against a list of required parts, and then against whole
+// directives, for which it writes a work order. Last, it meets a catalog with a cycle.
 
-import interchange { Assembly, Cycle, Entry }
+import interchange { Assembly, Cycle, Directive, Entry, Status }
 
 const required: List<Text> = ["PUMP-200", "SEAL-10"]
+
+const directives: List<Directive> = [
+  Directive {
+    name: "AD-1",
+    applies_to: ["PUMP-100"],
+    unsafe: ["PUMP-100"],
+    options: [["PUMP-200"]],
+  },
+  Directive {
+    name: "AD-2",
+    applies_to: ["PUMP-400"],
+    options: [["SEAL-11"], ["SEAL-10", "SHIM-5"]],
+  },
+]
 
 // A mistyped number would have no restrictions, so the lookup fails for a part it doesn't know.
 data UnknownPart { part: Text }
@@ -17,6 +32,38 @@ fn print_reports(catalog: Map<Text, Entry>, fleet: [Assembly]) {
   for report in reports { Console.print("{report}") }
 }
 
+fn print_statuses(catalog: Map<Text, Entry>, fleet: [Assembly]) {
+  statuses = interchange.check_directives(
+    directives,
+    fleet,
+    part => catalog.get(part) else fail UnknownPart { part },
+  )
+  for status in statuses { Console.print("{status}") }
+
+  Console.print("\nWork order:")
+  for status in statuses { print_work(status) }
+}
+
+fn print_work(status: Status) {
+  for directive in status.directives {
+    found = directive.assessment else continue
+    job = "{status.assembly}, for {directive.name}"
+    for unsafe in found.unsafe_parts {
+      for position in unsafe.positions {
+        Console.print("{job}: remove {unsafe.part} (item {position + 1})")
+      }
+    }
+
+    for finding in found.findings {
+      if finding is :missing(part) { Console.print("{job}: install {part}") }
+    }
+  }
+
+  for pair in status.forbidden_pairs {
+    Console.print("{status.assembly}: replace {pair.first} or {pair.second}")
+  }
+}
+
 fn main() {
   var catalog = Map<Text, Entry>()
   catalog["PUMP-100"] = Entry { replaced_by: ["PUMP-200"] }
@@ -25,6 +72,7 @@ fn main() {
   catalog["PUMP-400"] = Entry { incompatible_with: ["SEAL-10"] }
   catalog["SEAL-10"] = Entry { replaced_by: ["SEAL-11"] }
   catalog["SEAL-11"] = Entry {}
+  catalog["SHIM-5"] = Entry {}
 
   fleet = [
     Assembly { name: "Left wing", installed: ["PUMP-400", "SEAL-11"] },
@@ -33,6 +81,9 @@ fn main() {
   ]
 
   print_reports(catalog, fleet)
+  Console.print("")
+  print_statuses(catalog, fleet)
+  Console.print("")
 
   // Someone enters a replacement the wrong way round.
   catalog["PUMP-400"].replaced_by.push("PUMP-200")
