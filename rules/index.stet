@@ -132,7 +132,7 @@ fn add_to_each(edit groups: List<List<Size>>, all_named: [Size], group: Size) {
 
 // Returns the installed groups whose parts may stand in for a named part, in order.
 pub fn Holdings.groups_for(self, named: Str) -> [Size] {
-  proved require @index.stand_ins.has(named)
+  require @index.stand_ins.has(named)
   claim every group in result { group < @installed.members.size }
   claim every position, part in @installed.parts {
     result.has(@installed.group_of[position]) == @index.stand_ins[named].has(part)
