@@ -1,21 +1,24 @@
 # Notes
 
 ## Open questions about the spec
-None.
+- **Should an approval ever excuse an unsafe part?** The ticket on approvals says that any directive which would be NOT MET reads as approved, and that includes one whose unsafe part is still installed. That would break rule 9, which the ticket doesn't name: it only says that a compliant assembly may lack a required part. So for now such a directive stays NOT MET, with no word of the approval, until the unsafe part comes off. If the authority can approve leaving one on, rule 9 has to change.
 
 ## Rules that must always hold
-These hold for `check` and for `check_directives`. For the second, the required parts are those of one option of a directive that applies.
+These hold for `check` and for `check_directives`. For the second, the required parts are those of one option of a directive that applies. Only the second looks at approvals.
 
-1. An assembly is compliant only if every required part is installed, or a replacement for it is, and no installed part is counted twice for one directive.
+1. An assembly is compliant only if every required part is installed, or a replacement for it is, or the assembly carries an approval for the directive that requires it. No installed part is counted twice for one directive.
 2. A chain never steps from a newer part back to an older one.
 3. Every step in a chain is an entry in the catalog.
 4. A cycle in the catalog is never followed. It's reported if a required part leads to it, or a part under "applies to" or in any option of any directive.
 5. An assembly is compliant only if none of its installed parts form a forbidden pair.
-6. An assembly that meets every directive that applies to it, and has no forbidden pair, is never refused.
+6. An assembly is never refused if every directive that applies to it is met or approved, and it has no forbidden pair.
 7. Checking never changes the catalog.
 8. A call uses one entry for each part, even if the catalog changes while it runs.
-9. An assembly is never compliant while it holds a part that a directive which applies to it calls unsafe.
+9. An assembly is never compliant while it holds a part that a directive which applies to it calls unsafe, whatever approvals it carries.
 10. A directive is called not applicable only if the assembly holds none of the parts that it applies to, and no replacement for one.
+11. An approval affects only the assembly that carries it, and only directives with the name that it gives.
+12. A directive is never shown as met because of an approval, and never as approved without one.
+13. An assembly with no approvals is judged by its parts alone.
 
 ## Other rules
 The owner has settled these six:
@@ -33,4 +36,5 @@ And also:
 - With no required parts, `check` passes any assembly that has no forbidden pair.
 - An option with no parts has nothing missing, so the directive's other options needn't be met.
 - Two directives may have the same name, and each gets its own line.
+- An approval's reference is shown as it's given, and an empty one still counts.
 - If a call could fail in several ways, such as a cycle and an unknown part, it fails with the first that it meets.
