@@ -7,6 +7,7 @@ must be proved
 must only panic explicitly
 must terminate
 
+import ./rules/approval
 import ./rules/catalog { ask, was_answer }
 import ./rules/chains { is_step, route_is_chain }
 import ./rules/directive {
@@ -32,6 +33,7 @@ pub type Chain = report.Chain
 pub type ForbiddenPair = mixing.ForbiddenPair
 pub type Cycle = replacements.Cycle
 pub type Directive = directive.Directive
+pub type Approval = approval.Approval
 pub type Status = status.Status
 pub type DirectiveStatus = status.DirectiveStatus
 pub type Verdict = status.Verdict
@@ -39,7 +41,8 @@ pub type Assessment = status.Assessment
 pub type UnsafePart = status.UnsafePart
 
 // `installed` has a part number for each part, so a number is repeated if there are several.
-pub data Assembly { name: Text, installed: List<Text> }
+// Only `check_directives` looks at `approvals`.
+pub data Assembly { name: Text, installed: List<Text>, approvals: List<Approval> = [] }
 
 // Returns a report for each assembly, in order. Each required part needs an installed part of its
 // own, which is either that part or one that a chain of replacements leads to.
@@ -122,7 +125,8 @@ pub fn check<E>(
 }
 
 // Returns a status for each assembly, in order. Each directive is judged alone, so one installed
-// part may serve several.
+// part may serve several. An assembly's approval for a directive excuses its missing parts, unless
+// one of its unsafe parts is installed.
 //
 // It fails if `lookup` fails, or if the replacements of a part under `applies_to` or in any option
 // lead into a cycle, even if that directive applies to nothing.
@@ -235,7 +239,7 @@ pub fn check_directives<E>(
     held = Holdings(index, installed)
     statuses.push(Status {
       assembly: assembly.name,
-      directives: judge_all(judges, held),
+      directives: judge_all(judges, held, assembly.approvals),
       forbidden_pairs: forbidden_pairs(restrictions, installed),
     })
   }
@@ -295,13 +299,13 @@ pub fn check_directives<E>(
   statuses
 }
 
-fn judge_all(judges: [Judge], held: Holdings) -> List<DirectiveStatus> {
+fn judge_all(judges: [Judge], held: Holdings, approvals: [Approval]) -> List<DirectiveStatus> {
   proved require every judge in judges { is_indexed(judge.directive, held.index) }
   claim result.size == judges.size and every i, judge in judges {
     is_right_status(held.index.source, judge.directive, held.installed.parts, result[i])
   }
 
-  judges.map(judge => judge.status(held))
+  judges.map(judge => judge.status(held, approvals))
 }
 
 fn installed_or_unsafe_parts(assemblies: [Assembly], directives: [Directive]) -> Set<Text> {

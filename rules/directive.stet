@@ -1,5 +1,6 @@
 // Judges one assembly by a whole directive: whether it applies, its options and its unsafe parts.
 
+import ./approval { Approval, approved_by }
 import ./chains { is_chain }
 import ./groups { Groups }
 import ./index { Holdings, Index }
@@ -182,11 +183,13 @@ pub spec fn is_indexed(directive: Directive, index: Index) -> Bool {
     and every option in directive.options { index.has_all(option) }
 }
 
-pub fn Judge.status(self, held: Holdings) -> DirectiveStatus {
+pub fn Judge.status(self, held: Holdings, approvals: [Approval]) -> DirectiveStatus {
   proved require is_indexed(@directive, held.index)
   claim is_right_status(held.index.source, @directive, held.installed.parts, result)
 
-  DirectiveStatus { name: @directive.name, assessment: @assess(held) }
+  assessment = @assess(held)
+  reference = approved_by(approvals, @directive.name, assessment)
+  DirectiveStatus { name: @directive.name, assessment, approved_by: reference }
 }
 
 fn Judge.assess(self, held: Holdings) -> Assessment? {

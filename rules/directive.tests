@@ -5,7 +5,7 @@ fn judged(directive: Directive, installed: [Text]) -> DirectiveStatus {
   named = chain_starts([directive])
   index = Index(named, Replacements.read(named, part => sample.entry(part)))
   groups = Groups(installed)
-  Judge(directive).status(Holdings(index, groups))
+  Judge(directive).status(Holdings(index, groups), approvals: [])
 }
 
 fn assessed(directive: Directive, installed: [Text]) -> Assessment {

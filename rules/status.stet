@@ -10,8 +10,13 @@ pub data Status {
   forbidden_pairs: List<ForbiddenPair>,
 }
 
-// `assessment` is none if the directive doesn't apply to the assembly.
-pub data DirectiveStatus { name: Text, assessment: Assessment? }
+pub data DirectiveStatus {
+  name: Text,
+  // None if the directive doesn't apply to the assembly. An approval changes nothing in it.
+  assessment: Assessment?,
+  // The approval's reference if the directive is approved, and otherwise none.
+  approved_by: Text? = none,
+}
 
 // What was found for a directive that applies.
 pub data Assessment {
@@ -33,9 +38,11 @@ pub table Verdict | words: Str {
   met             | "met"
   not_met         | "NOT MET"
   not_applicable  | "not applicable"
+  approved        | "approved"
 }
 
-// A directive that applies is met if no part is missing and no unsafe part is installed.
+// A directive that applies is met if no part is missing and no unsafe part is installed. An
+// approval excuses missing parts, but never an unsafe one.
 pub fn DirectiveStatus.verdict(self) -> Verdict {
   claim (result is :not_applicable) == (@assessment is none)
   claim if @assessment is some(found) {
@@ -43,15 +50,14 @@ pub fn DirectiveStatus.verdict(self) -> Verdict {
       == (found.unsafe_parts.size == 0 and every finding in found.findings { finding is :met(_) })
   }
 
-  if @assessment is some(found) {
-    is_met = found.unsafe_parts.is_empty() and found.findings.all(finding => finding is :met(_))
-    if is_met { :met } else { :not_met }
-  } else {
-    :not_applicable
-  }
+  found = @assessment else return :not_applicable
+  if not found.unsafe_parts.is_empty() { return :not_met }
+  if found.findings.all(finding => finding is :met(_)) { return :met }
+  if @approved_by is none { :not_met } else { :approved }
 }
 
-// An assembly complies if every directive that applies is met, and it has no forbidden pair.
+// An assembly complies if every directive that applies is met or approved, and it has no forbidden
+// pair.
 pub fn Status.is_compliant(self) -> Bool {
   claim result
     == (@forbidden_pairs.size == 0
@@ -65,12 +71,19 @@ Status is Shown {
   fn text(self) -> Text {
     var text = verdict_line(@assembly, @is_compliant())
     for directive in @directives {
-      text.add("\n  {directive.name}: {directive.verdict().words}")
+      text.add("\n  {directive.name}: {verdict_text(directive)}")
       if directive.assessment is some(found) { add_reasons(edit text, found) }
     }
 
     for pair in @forbidden_pairs { text.add("\n  {pair_line(pair)}") }
     text
+  }
+}
+
+fn verdict_text(directive: DirectiveStatus) -> Text {
+  match (directive.verdict(), directive.approved_by) {
+    (:approved, some(reference)) => "approved by {reference}"
+    (verdict, _) => verdict.words
   }
 }
 

@@ -52,3 +52,12 @@ test "a missing part or an unsafe one is enough to fail a directive and its asse
 expect status_of([nothing_found(), none]).is_compliant()
 expect not status_of([none], [ForbiddenPair { first: "A", second: "B" }]).is_compliant()
 expect "{status_of([])}" == "left: compliant"
+
+test "a reference on a status that's built by hand excuses only missing parts" {
+  missing = Assessment { ..nothing_found(), findings: [:missing("A")] }
+  unsafe = Assessment { ..missing, unsafe_parts: [UnsafePart { part: "U", positions: [0] }] }
+  var status = status_of([missing, unsafe, nothing_found(), none])
+  for edit directive in status.directives { directive.approved_by = "AMOC-1" }
+  expect status.directives.map(directive => verdict_text(directive))
+    == ["approved by AMOC-1", "NOT MET", "met", "not applicable"]
+}

@@ -1,0 +1,174 @@
+// Checks approvals through the public calls, with a lookup that refuses an unknown part.
+
+import interchange { Approval, Assembly, Directive, Entry, Status, check, check_directives }
+
+data UnknownPart { part: Text }
+
+fn entry(part: Str) -> Entry {
+  match part {
+    "PUMP-1" => Entry { replaced_by: ["PUMP-2"] }
+    "PUMP-2" => Entry { replaced_by: ["PUMP-3"] }
+    "VALVE-1" => Entry { replaced_by: ["VALVE-2"] }
+    "PUMP-3" | "VALVE-2" | "UNIT-9" | "HOUSING" | "HINGE" => Entry {}
+    else => fail UnknownPart { part }
+  }
+}
+
+fn printed(statuses: [Status]) -> Text { statuses.map(status => "{status}").join("\n") }
+
+fn approval(directive: Str, reference: Str) -> Approval { Approval { directive, reference } }
+
+const ad_3 = Directive {
+  name: "AD-3",
+  applies_to: ["HOUSING"],
+  options: [["PUMP-2", "VALVE-2"], ["UNIT-9"]],
+}
+
+const ad_7 = Directive { name: "AD-7", options: [["HINGE"]] }
+
+const without_hinge = Assembly {
+  name: "a",
+  installed: ["HOUSING"],
+  approvals: [approval("AD-7", "AMOC-20")],
+}
+
+test "one assembly of two" {
+  b = Assembly { name: "b", installed: ["HOUSING", "PUMP-3", "VALVE-1"] }
+  a = Assembly { ..b, name: "a", approvals: [approval("AD-3", "AMOC-17")] }
+  statuses = check_directives([ad_3], [a, b], entry)
+  expect printed(statuses) == """
+    a: compliant
+      AD-3: approved by AMOC-17
+        applies: HOUSING
+        option 1 of 2
+        met: PUMP-2 -> PUMP-3
+        missing: VALVE-2
+    b: NOT COMPLIANT
+      AD-3: NOT MET
+        applies: HOUSING
+        option 1 of 2
+        met: PUMP-2 -> PUMP-3
+        missing: VALVE-2
+    """
+
+  approved = statuses[0].directives[0]
+  expect approved.verdict() == :approved and approved.approved_by == "AMOC-17"
+  expect approved.assessment is some(found) and found.findings.has(:missing("VALVE-2"))
+}
+
+test "an approval that isn't needed" {
+  approvals = [approval("AD-3", "AMOC-17")]
+  fleet = [
+    Assembly { name: "a", installed: ["HOUSING", "UNIT-9"], approvals },
+    Assembly { name: "door", installed: ["HINGE"], approvals },
+  ]
+
+  statuses = check_directives([ad_3], fleet, entry)
+  expect printed(statuses) == """
+    a: compliant
+      AD-3: met
+        applies: HOUSING
+        option 2 of 2
+        met: UNIT-9
+    door: compliant
+      AD-3: not applicable
+    """
+
+  expect statuses[0].directives[0].verdict() == :met
+  expect statuses.all(status => status.directives[0].approved_by is none)
+}
+
+test "another directive is still open" {
+  expect printed(check_directives([ad_3, ad_7], [without_hinge], entry)) == """
+    a: NOT COMPLIANT
+      AD-3: NOT MET
+        applies: HOUSING
+        option 2 of 2
+        missing: UNIT-9
+      AD-7: approved by AMOC-20
+        missing: HINGE
+    """
+}
+
+test "names are compared exactly, and the first approval for a directive is shown" {
+  other = approval("AD-99", "AMOC-2")
+  fleet = [
+    Assembly { name: "a", installed: ["HOUSING"], approvals: [approval("ad-7", "AMOC-1"), other] },
+    Assembly {
+      name: "b",
+      installed: ["HOUSING"],
+      approvals: [other, approval("AD-7", "AMOC-9"), approval("AD-7", "AMOC-3")],
+    },
+  ]
+
+  expect printed(check_directives([ad_7], fleet, entry)) == """
+    a: NOT COMPLIANT
+      AD-7: NOT MET
+        missing: HINGE
+    b: compliant
+      AD-7: approved by AMOC-9
+        missing: HINGE
+    """
+}
+
+test "directives that share a name" {
+  directives = [
+    ad_7,
+    Directive { name: "AD-7", options: [["VALVE-1"]] },
+    Directive { name: "AD-7", options: [["UNIT-9"]] },
+  ]
+
+  fleet = [Assembly { ..without_hinge, installed: ["VALVE-2"] }]
+  expect printed(check_directives(directives, fleet, entry)) == """
+    a: compliant
+      AD-7: approved by AMOC-20
+        missing: HINGE
+      AD-7: met
+        met: VALVE-1 -> VALVE-2
+      AD-7: approved by AMOC-20
+        missing: UNIT-9
+    """
+}
+
+test "the other call ignores approvals" {
+  expect "{check(["HINGE"], [without_hinge], entry)[0]}" == "a: NOT COMPLIANT\n  missing: HINGE"
+}
+
+test "an approval counts only once the directive's unsafe parts have come off" {
+  fleet = [
+    Assembly { ..without_hinge, name: "a", installed: ["PUMP-1", "HINGE"] },
+    Assembly { ..without_hinge, name: "b", installed: ["PUMP-1"] },
+    Assembly { ..without_hinge, name: "c", installed: [] },
+  ]
+
+  expect printed(check_directives([Directive { ..ad_7, unsafe: ["PUMP-1"] }], fleet, entry)) == """
+    a: NOT COMPLIANT
+      AD-7: NOT MET
+        met: HINGE
+        unsafe: PUMP-1 (1 installed)
+    b: NOT COMPLIANT
+      AD-7: NOT MET
+        missing: HINGE
+        unsafe: PUMP-1 (1 installed)
+    c: compliant
+      AD-7: approved by AMOC-20
+        missing: HINGE
+    """
+}
+
+test "an approval doesn't excuse a forbidden pair" {
+  fleet = [Assembly { ..without_hinge, installed: ["A", "B"] }]
+  statuses = check_directives([ad_7], fleet, _ => Entry { incompatible_with: ["B"] })
+  expect printed(statuses) == """
+    a: NOT COMPLIANT
+      AD-7: approved by AMOC-20
+        missing: HINGE
+      forbidden pair: A with B
+    """
+}
+
+test "an empty reference still counts" {
+  fleet = [Assembly { ..without_hinge, approvals: [approval("AD-7", "")] }]
+  status = check_directives([ad_7], fleet, entry)[0]
+  expect status.is_compliant() and status.directives[0].approved_by == ""
+}
