@@ -1,7 +1,7 @@
 // Compares the package with a slow model that tries every possibility.
 
 import interchange {
-  Assembly, Assessment, Chain, Cycle, Directive, Entry, Report, Status, Verdict, check,
+  Approval, Assembly, Assessment, Chain, Cycle, Directive, Entry, Report, Status, Verdict, check,
   check_directives,
 }
 
@@ -185,19 +185,35 @@ test "a catalog that keeps changing" (required: Parts, fleet: Fleet) {
   for i, installed in fleet { answers.expect_report(required, installed, reports[i]) }
 }
 
+// There are few names too, so that directives and approvals often share one.
+type Name = ad_1 | ad_2 | ad_3
+
 type FewParts = List<Part> where it.size <= 3
 type Options = List<FewParts> where it.size <= 3
-data DrawnDirective { applies_to: FewParts, unsafe: FewParts, options: Options }
+data DrawnDirective { name: Name, applies_to: FewParts, unsafe: FewParts, options: Options }
 type Directives = List<DrawnDirective> where it.size <= 3
+
+// Each approval's reference is made from its position.
+data DrawnAssembly { installed: List<Part>, approvals: List<Name> }
+type DrawnFleet = List<DrawnAssembly> where it.size <= 3
+
+fn DrawnAssembly.built(self) -> Assembly {
+  approvals = List.filled_by(@approvals.size, i => Approval {
+    directive: @approvals[i].name,
+    reference: "AMOC-{i}",
+  })
+
+  Assembly { name: "any", installed: names(@installed), approvals }
+}
 
 fn DrawnDirective.followed(self) -> List<Part> { @applies_to + @options.flat_map(option => option) }
 
 fn named(drawn: [DrawnDirective]) -> List<Directive> {
-  List.filled_by(drawn.size, i => Directive {
-    name: "AD-{i}",
-    applies_to: names(drawn[i].applies_to),
-    unsafe: names(drawn[i].unsafe),
-    options: drawn[i].options.map(option => names(option)),
+  drawn.map(each => Directive {
+    name: each.name.name,
+    applies_to: names(each.applies_to),
+    unsafe: names(each.unsafe),
+    options: each.options.map(option => names(option)),
   })
 }
 
@@ -253,10 +269,16 @@ fn unsafe_copies(unsafe: [Part], installed: [Part]) -> List<(Text, List<Size>)> 
   copies
 }
 
-fn World.expect_status(self, directives: [DrawnDirective], installed: [Part], status: Status) {
+fn World.expect_status(
+  self,
+  directives: [DrawnDirective],
+  assembly: DrawnAssembly,
+  status: Status,
+) {
+  installed = assembly.installed
   var verdicts = List<Verdict>()
   for i, drawn in directives {
-    expect status.directives[i].name == "AD-{i}"
+    expect status.directives[i].name == drawn.name.name
     if drawn.applies_to.is_empty() or @covers(drawn.applies_to, installed) {
       found = status.directives[i].assessment else panic("the directive applies")
       @expect_applies(drawn.applies_to, installed, found.applies)
@@ -269,15 +291,27 @@ fn World.expect_status(self, directives: [DrawnDirective], installed: [Part], st
     }
   }
 
+  // A directive that would be NOT MET is approved instead, unless an unsafe part is still on.
+  for i, drawn in directives {
+    if verdicts[i] == :not_met
+        and not installed.any(part => drawn.unsafe.has(part))
+        and assembly.approvals.find(drawn.name) is some(first) {
+      verdicts[i] = :approved
+      expect status.directives[i].approved_by == "AMOC-{first}"
+    } else {
+      expect status.directives[i].approved_by is none
+    }
+  }
+
   clashes = @clashes(installed)
   expect status.directives.map(directive => directive.verdict()) == verdicts
   expect status.forbidden_pairs.map(pair => (pair.first, pair.second)).sorted() == clashes
   expect status.is_compliant() == (clashes.is_empty() and not verdicts.has(:not_met))
 }
 
-fn World.expect_statuses(self, directives: [DrawnDirective], fleet: [List<Part>]) {
+fn World.expect_statuses(self, directives: [DrawnDirective], fleet: [DrawnAssembly]) {
   followed = directives.flat_map(drawn => drawn.followed())
-  assemblies = fleet.map(parts => Assembly { name: "any", installed: names(parts) })
+  assemblies = fleet.map(drawn => drawn.built())
   statuses = check_directives(
     named(directives),
     assemblies,
@@ -290,30 +324,44 @@ fn World.expect_statuses(self, directives: [DrawnDirective], fleet: [List<Part>]
   }
 
   expect not @has_cycle_after(followed) and statuses.size == fleet.size
-  for i, installed in fleet { @expect_status(directives, installed, statuses[i]) }
+  for i, assembly in fleet { @expect_status(directives, assembly, statuses[i]) }
+
+  // Approvals change nothing in the lines under a directive.
+  bare = assemblies.map(assembly => Assembly { ..assembly, approvals: [] })
+  for i, status in check_directives(named(directives), bare, name => @entry(name)) {
+    expect status.directives.map(each => each.assessment)
+      == statuses[i].directives.map(each => each.assessment)
+  }
 }
 
-test "whole directives, with any catalog" (world: World, directives: Directives, fleet: Fleet) {
+test "whole directives, with any catalog" (
+  world: World,
+  directives: Directives,
+  fleet: DrawnFleet,
+) {
   world.expect_statuses(directives, fleet)
 }
 
-test "whole directives, with no cycle" (world: World, directives: Directives, fleet: Fleet) {
+test "whole directives, with no cycle" (world: World, directives: Directives, fleet: DrawnFleet) {
   replacements = world.replacements.filter(((older, newer)) => Int(older) < Int(newer))
   World { ..world, replacements }.expect_statuses(directives, fleet)
 }
 
-test "whole directives, with a catalog that keeps changing" (directives: Directives, fleet: Fleet) {
-  assemblies = fleet.map(parts => Assembly { name: "any", installed: names(parts) })
+test "whole directives, with a catalog that keeps changing" (
+  directives: Directives,
+  fleet: DrawnFleet,
+) {
+  assemblies = fleet.map(drawn => drawn.built())
   statuses = check_directives(named(directives), assemblies, from_live_catalog)
   answers = live_answers()
-  for i, installed in fleet { answers.expect_status(directives, installed, statuses[i]) }
+  for i, assembly in fleet { answers.expect_status(directives, assembly, statuses[i]) }
 
   // It asks about all that's named or installed, and follows no unsafe part's replacements.
   followed = directives.flat_map(drawn => drawn.followed())
   for part in Part.all {
     is_needed = followed.any(start => answers.leads(start, part))
       or directives.any(drawn => drawn.unsafe.has(part))
-      or fleet.any(installed => installed.has(part))
+      or fleet.any(assembly => assembly.installed.has(part))
     expect LiveCatalog.entry.calls.any(call => call.args.part == part) == is_needed
   }
 }
