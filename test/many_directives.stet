@@ -1,7 +1,7 @@
 // Checking 2,000 assemblies of 200 parts against 100 directives of a few parts each should take a
 // few seconds at most. Each case here runs under a limit on time and memory.
 
-import interchange { Assembly, Cycle, Directive, Entry, check_directives }
+import interchange { Approval, Assembly, Cycle, Directive, Entry, check_directives }
 import tasks
 
 const line_count = 200
@@ -51,6 +51,18 @@ fn many_copies() -> Bool {
   check_directives(directives(), fleet, number => entry(number, 4))[0].is_compliant()
 }
 
+// No assembly meets any directive, and each carries approvals for all of them, after many that name
+// no directive in the call.
+fn many_approvals() -> Bool {
+  approvals =
+    List.filled_by(500, i => Approval { directive: "AD-{499 - i}", reference: "AMOC-{i}" })
+  installed = List.filled_by(200, line => part(line, 2))
+  fleet = List.filled_by(2_000, i => Assembly { name: "a{i}", installed, approvals })
+  unmet = directives().map(each => Directive { ..each, options: each.options[..2] })
+  check_directives(unmet, fleet, number => entry(number, 4))
+    .all(status => status.directives.all(each => each.verdict() == :approved))
+}
+
 fn passes(name: Str, is_right: concurrent fn() -> Bool fails Cycle) -> Bool {
   start = Clock.monotonic()
   limits = tasks.Limits { cpu: :total(10s), memory: 1 << 30 }
@@ -70,6 +82,7 @@ fn main() -> u8 {
     passes("short lines of replacements", () => large_fleet(4)),
     passes("long lines of replacements", () => large_fleet(500)),
     passes("many copies", many_copies),
+    passes("many approvals", many_approvals),
   ]
 
   if results.has(false) { 1 } else { 0 }
