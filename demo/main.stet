@@ -1,7 +1,7 @@
-// Checks three fuel pump assemblies against a list of required parts, and then against whole
+// Checks four fuel pump assemblies against a list of required parts, and then against whole
 // directives, for which it writes a work order. Last, it meets a catalog with a cycle.
 
-import interchange { Assembly, Cycle, Directive, Entry, Status }
+import interchange { Approval, Assembly, Cycle, Directive, Entry, Status }
 
 const required: List<Text> = ["PUMP-200", "SEAL-10"]
 
@@ -46,6 +46,9 @@ fn print_statuses(catalog: Map<Text, Entry>, fleet: [Assembly]) {
 
 fn print_work(status: Status) {
   for directive in status.directives {
+    // An approved directive still lists its missing parts, but they needn't be ordered.
+    if directive.verdict() is :approved { continue }
+
     found = directive.assessment else continue
     job = "{status.assembly}, for {directive.name}"
     for unsafe in found.unsafe_parts {
@@ -78,6 +81,11 @@ fn main() {
     Assembly { name: "Left wing", installed: ["PUMP-400", "SEAL-11"] },
     Assembly { name: "Right wing", installed: ["PUMP-100", "SEAL-10"] },
     Assembly { name: "Center tank", installed: ["PUMP-400", "SEAL-10"] },
+    Assembly {
+      name: "Aft tank",
+      installed: ["PUMP-400"],
+      approvals: [Approval { directive: "AD-2", reference: "AMOC-17" }],
+    },
   ]
 
   print_reports(catalog, fleet)
