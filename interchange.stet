@@ -162,12 +162,7 @@ pub fn check_directives<E>(
       are_chain_starts(directives, starts)
         and are_answers(replacements, starts)
         and every i in 0..assemblies.size {
-          are_right_statuses(
-            replacements,
-            directives,
-            assemblies[i].installed,
-            result[i].directives,
-          )
+          are_right_statuses(replacements, directives, assemblies[i], result[i].directives)
         }
     }
   }
@@ -207,10 +202,18 @@ pub fn check_directives<E>(
         mixes_safely(assemblies[i].installed) and every j, each in directives {
           if result[i].directives[j].assessment is some(found) {
             (every part in assemblies[i].installed { not each.unsafe.has(part) })
-              and has_an_option(each, assemblies[i].installed, found)
+              and (has_an_option(each, assemblies[i].installed, found)
+                or has_approval(assemblies[i], each))
           }
         }
       }
+    }
+  }
+
+  // Nor may an approval pass for the parts themselves, or count for another assembly or directive.
+  claim if succeeds {
+    every i in 0..assemblies.size {
+      every j, each in directives { is_earned(each, assemblies[i], result[i].directives[j]) }
     }
   }
 
@@ -228,7 +231,7 @@ pub fn check_directives<E>(
     invariant statuses.size == done
     invariant every i in 0..done { statuses[i].assembly == assemblies[i].name }
     invariant every i in 0..done {
-      are_right_statuses(index.source, directives, assemblies[i].installed, statuses[i].directives)
+      are_right_statuses(index.source, directives, assemblies[i], statuses[i].directives)
     }
 
     invariant every i in 0..done {
@@ -269,6 +272,7 @@ pub fn check_directives<E>(
       replacements,
       each,
       assemblies[i].installed,
+      assemblies[i].approvals,
       statuses[i].directives[j],
       route,
     )
@@ -276,14 +280,23 @@ pub fn check_directives<E>(
 
   prove every i in 0..assemblies.size {
     every j, each in directives {
-      if statuses[i].is_compliant() and statuses[i].directives[j].assessment is some(found) {
+      if statuses[i].directives[j].verdict() is not :not_met
+          and statuses[i].directives[j].assessment is not none {
         (every part in assemblies[i].installed { not each.unsafe.has(part) })
-          and has_an_option(each, assemblies[i].installed, found)
+          and is_earned(each, assemblies[i], statuses[i].directives[j])
       }
     }
   } by {
-    met_leaves_nothing(replacements, each, assemblies[i].installed, statuses[i].directives[j])
-    if statuses[i].directives[j].assessment is some(met) and met.option is some(shown) {
+    met_leaves_nothing(
+      replacements,
+      each,
+      assemblies[i].installed,
+      assemblies[i].approvals,
+      statuses[i].directives[j],
+    )
+    if statuses[i].directives[j].verdict() is :met
+        and statuses[i].directives[j].assessment is some(met)
+        and met.option is some(shown) {
       prove are_sound(
         replacements,
         each.options[shown],
@@ -302,7 +315,7 @@ pub fn check_directives<E>(
 fn judge_all(judges: [Judge], held: Holdings, approvals: [Approval]) -> List<DirectiveStatus> {
   proved require every judge in judges { is_indexed(judge.directive, held.index) }
   claim result.size == judges.size and every i, judge in judges {
-    is_right_status(held.index.source, judge.directive, held.installed.parts, result[i])
+    is_right_status(held.index.source, judge.directive, held.installed.parts, approvals, result[i])
   }
 
   judges.map(judge => judge.status(held, approvals))
@@ -355,11 +368,12 @@ spec fn has_right_findings(
 spec fn are_right_statuses(
   replacements: Replacements,
   directives: [Directive],
-  installed: [Text],
+  assembly: Assembly,
   statuses: [DirectiveStatus],
 ) -> Bool {
-  statuses.size == directives.size
-    and every i, each in directives { is_right_status(replacements, each, installed, statuses[i]) }
+  statuses.size == directives.size and every i, each in directives {
+    is_right_status(replacements, each, assembly.installed, assembly.approvals, statuses[i])
+  }
 }
 
 // The directive is for every assembly, or steps that the lookup listed lead from a part that it
@@ -370,6 +384,19 @@ spec fn was_covered(each: Directive, installed: [Text]) -> Bool {
       and each.applies_to.has(route[0])
       and installed.has(route[route.size - 1])
   }
+}
+
+// A directive that's shown as met has its parts, and one that's shown as approved has its approval.
+spec fn is_earned(each: Directive, assembly: Assembly, shown: DirectiveStatus) -> Bool {
+  match shown.verdict() {
+    :met => shown.assessment is some(found) and has_an_option(each, assembly.installed, found)
+    :approved => has_approval(assembly, each)
+    :not_met | :not_applicable => true
+  }
+}
+
+spec fn has_approval(assembly: Assembly, each: Directive) -> Bool {
+  any carried in assembly.approvals { carried.directive == each.name }
 }
 
 // The assembly has every part of the option that's shown, unless there are no options.

@@ -5,9 +5,38 @@ import ./status { Assessment }
 // `directive` is a directive's exact name, and `reference` is the authority's, such as AMOC-17.
 pub data Approval { directive: Text, reference: Text }
 
+// Says that this is the reference of the first approval that gives this name.
+spec fn is_first_reference(approvals: [Approval], name: Str, reference: Str) -> Bool {
+  any i in 0..approvals.size {
+    approvals[i].directive == name
+      and approvals[i].reference == reference
+      and every j in 0..i { approvals[j].directive != name }
+  }
+}
+
+// A directive has a reference exactly when a part is missing, no unsafe part is installed, and an
+// approval gives its name.
+pub spec fn is_right_reference(
+  approvals: [Approval],
+  name: Str,
+  assessment: Assessment?,
+  reference: Text?,
+) -> Bool {
+  is_excusable = assessment is some(found)
+    and found.unsafe_parts.size == 0
+    and not (every finding in found.findings { finding is :met(_) })
+  if reference is some(shown) {
+    is_excusable and is_first_reference(approvals, name, shown)
+  } else {
+    not is_excusable or every approval in approvals { approval.directive != name }
+  }
+}
+
 // Returns the reference of the first approval for this directive, if it applies and a part is
 // missing. No approval counts while one of its unsafe parts is installed.
 pub fn approved_by(approvals: [Approval], name: Str, assessment: Assessment?) -> Text? {
+  claim is_right_reference(approvals, name, assessment, result)
+
   found = try assessment
   approval = try approvals.first_where(each => each.directive == name)
   is_needed = found.findings.any(finding => finding is :missing(_))

@@ -1,6 +1,6 @@
 // Judges one assembly by a whole directive: whether it applies, its options and its unsafe parts.
 
-import ./approval { Approval, approved_by }
+import ./approval { Approval, approved_by, is_right_reference }
 import ./chains { is_chain }
 import ./groups { Groups }
 import ./index { Holdings, Index }
@@ -48,15 +48,17 @@ pub fn chain_starts(directives: [Directive]) -> List<Text> {
   parts
 }
 
-// Says that a status is right for this directive, on an assembly with these parts.
+// Says that a status is right for this directive, on an assembly with these parts and approvals.
 pub spec fn is_right_status(
   replacements: Replacements,
   directive: Directive,
   installed: [Text],
+  approvals: [Approval],
   status: DirectiveStatus,
 ) -> Bool {
   status.name == directive.name
     and is_right_assessment(replacements, directive, installed, status.assessment)
+    and is_right_reference(approvals, directive.name, status.assessment, status.approved_by)
 }
 
 spec fn is_right_assessment(
@@ -185,7 +187,7 @@ pub spec fn is_indexed(directive: Directive, index: Index) -> Bool {
 
 pub fn Judge.status(self, held: Holdings, approvals: [Approval]) -> DirectiveStatus {
   proved require is_indexed(@directive, held.index)
-  claim is_right_status(held.index.source, @directive, held.installed.parts, result)
+  claim is_right_status(held.index.source, @directive, held.installed.parts, approvals, result)
 
   assessment = @assess(held)
   reference = approved_by(approvals, @directive.name, assessment)
@@ -289,10 +291,11 @@ pub proof fn chain_makes_it_apply(
   replacements: Replacements,
   directive: Directive,
   installed: [Text],
+  approvals: [Approval],
   status: DirectiveStatus,
   parts: List<Text>,
 ) {
-  require is_right_status(replacements, directive, installed, status)
+  require is_right_status(replacements, directive, installed, approvals, status)
   require parts.size > 0 and is_chain(replacements, parts, parts[0], parts[parts.size - 1])
   require directive.applies_to.has(parts[0]) and installed.has(parts[parts.size - 1])
   claim status.assessment is not none
@@ -302,17 +305,19 @@ pub proof fn chain_makes_it_apply(
   }
 }
 
-// A directive that's met has no unsafe part installed, and a chain for each part of its option.
+// A directive that's met or approved has no unsafe part installed, and one that's met has a chain
+// for each part of its option.
 pub proof fn met_leaves_nothing(
   replacements: Replacements,
   directive: Directive,
   installed: [Text],
+  approvals: [Approval],
   status: DirectiveStatus,
 ) {
-  require is_right_status(replacements, directive, installed, status)
+  require is_right_status(replacements, directive, installed, approvals, status)
   require status.verdict() is not :not_met
   claim if status.assessment is some(found) {
     (every part in installed { not directive.unsafe.has(part) })
-      and every finding in found.findings { finding is :met(_) }
+      and (status.verdict() is :approved or every finding in found.findings { finding is :met(_) })
   }
 }

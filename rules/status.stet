@@ -50,6 +50,12 @@ pub fn DirectiveStatus.verdict(self) -> Verdict {
       == (found.unsafe_parts.size == 0 and every finding in found.findings { finding is :met(_) })
   }
 
+  claim (result is :approved)
+    == (@approved_by is not none
+      and @assessment is some(found)
+      and found.unsafe_parts.size == 0
+      and any finding in found.findings { finding is :missing(_) })
+
   found = @assessment else return :not_applicable
   if not found.unsafe_parts.is_empty() { return :not_met }
   if found.findings.all(finding => finding is :met(_)) { return :met }
