@@ -1,7 +1,7 @@
 # interchange
 Decides whether the parts installed on aircraft assemblies satisfy an airworthiness directive, even when newer part numbers have superseded the ones that it names. For each assembly, it shows the replacement chains that it relied on, and names any missing part or forbidden pair.
 
-`check` takes one list of required parts. `check_directives` takes [whole directives](#whole-directives), which also say which assemblies they cover, which parts must come off, and what options there are.
+`check` takes one list of required parts. `check_directives` takes [whole directives](#whole-directives), which also say which assemblies they cover, which parts must come off, and what options there are. It also accepts an assembly's [approvals](#approvals).
 
 Add it to your project with `stet add PATH/TO/THIS/FOLDER parts/interchange`. Then:
 
@@ -43,7 +43,7 @@ spare: NOT COMPLIANT
   missing: PUMP-1
 ```
 
-demo/main.stet is a longer example, which makes both calls, writes a work order and handles a cycle. Build it with `stet build demo/main.stet -o tmp/demo`.
+demo/main.stet is a longer example, which makes both calls, shows an approval, writes a work order and handles a cycle. Build it with `stet build demo/main.stet -o tmp/demo`.
 
 ## Calling `check`
 `check(required, assemblies, lookup)` returns a `Report` for each assembly, in order.
@@ -128,8 +128,8 @@ A list that you leave out is empty.
 | In a `Status` | What it is |
 |-|-|
 | `assembly`, `forbidden_pairs` | As in a `Report` |
-| `is_compliant()` | True if every directive that applies is met, and no pair is forbidden |
-| `directives` | A `DirectiveStatus` for each, in order. It has a `name`, a `verdict()` of `:met`, `:not_met` or `:not_applicable`, and an `assessment`, which is none if it doesn't apply |
+| `is_compliant()` | True if every directive that applies is met or approved, and no pair is forbidden |
+| `directives` | A `DirectiveStatus` for each, in order. It has a `name`, a `verdict()` of `:met`, `:approved`, `:not_met` or `:not_applicable`, and an `assessment`, which is none if it doesn't apply. `approved_by` is the approval's reference if it's approved, and otherwise none |
 
 | In an `Assessment` | What it is |
 |-|-|
@@ -139,6 +139,33 @@ A list that you leave out is empty.
 | `unsafe_parts` | Each unsafe number that's installed, once and in the directive's order, as its `part` and the `positions` of its copies |
 
 Checking 2,000 assemblies of 200 parts against 100 directives, each of which lists 15 parts, takes about a second and a half. It takes longer if most of an assembly's part numbers can stand in for each listed part: with all 200 in one line of replacements, five listed parts take over two seconds.
+
+## Approvals
+If the authority has approved another way to comply with a directive on one assembly, list that in the assembly's `approvals`. Import `Approval` too, and write:
+
+```stet
+Assembly {
+  name: "repaired",
+  installed: ["HINGE"],
+  approvals: [Approval { directive: "AD-7", reference: "AMOC-17" }],
+}
+```
+
+Against `Directive { name: "AD-7", options: [["UNIT-9"]] }`, its status is:
+
+```text
+repaired: compliant
+  AD-7: approved by AMOC-17
+    missing: UNIT-9
+```
+
+- **An approval excuses missing parts.** The directive is `:approved` in place of `:not_met`, and doesn't count against the assembly. Its `assessment` still has what's missing, so look at `verdict()` before you order parts, as the demo does.
+- **It doesn't excuse an unsafe part or a forbidden pair.** While one of the directive's unsafe parts is installed, the directive stays NOT MET, and the approval isn't shown.
+- **It isn't shown if it isn't needed,** because the directive is met or doesn't apply.
+- **Names are compared exactly.** An approval covers every directive with that name, and is ignored if the call has none. If several name one directive, the first is shown.
+- **`check` ignores approvals.**
+
+The list is searched for each directive that applies. With 500 approvals on each of 2,000 assemblies, that adds little to the time above, but 100,000 on one assembly against 30,000 directives take about six seconds.
 
 ## What's proved
 "The catalog" here means the answers that your lookup gave during the call. It's never asked about a part twice, so there's just one answer for each.
@@ -153,9 +180,11 @@ Whenever `check` returns reports:
 - `is_compliant()` is true exactly when no part is missing and no pair is forbidden, and `missing_parts()` has just the missing parts.
 
 Whenever `check_directives` returns statuses:
-- An assembly is never compliant while it holds a part that a directive which applies to it calls unsafe.
+- An assembly is never compliant while it holds a part that a directive which applies to it calls unsafe, whatever approvals it carries.
 - A directive is called not applicable exactly when it lists parts to apply to, and the assembly holds none of them, and no replacement for one. Otherwise no chain from any of those to any installed part is shorter than the one that's shown.
-- What's said above of chains, missing parts and forbidden pairs holds here too. The required parts are those of the option shown, and the directive's unsafe parts meet none of them.
+- What's said above of chains, missing parts and forbidden pairs holds here too. The required parts are those of the option shown, and the directive's unsafe parts meet none of them. But a compliant assembly may lack them if it carries an approval with that directive's name.
+- A directive that's shown as met has every part of its option, whatever approvals there are.
+- A directive is approved exactly when it applies, a part is missing, none of its unsafe parts is installed, and that same assembly carries an approval with its name. `approved_by` is then the first such approval's reference, and otherwise none.
 - However the parts were shared out, no other option would have fewer missing, and no earlier one as few.
 - `unsafe_parts` has each of the directive's unsafe numbers that's installed, once, with the position of every copy, and nothing else.
 - The lookup was asked about every part that a directive names, and no part under `applies_to` or in an option leads into a cycle.
@@ -179,10 +208,11 @@ Checking never changes the catalog. The package uses no file or other port of it
 
 ## What's only tested
 - That a part meets a requirement for its own number first, the order of `missing_parts()`, and the printed text. These are tried on random directives of up to 40 parts (tests/wide.tests).
-- The order of `unsafe_parts`, that an unsafe part's replacements aren't followed, and that a part meets its own number first within an option (tests/model.tests). A status's printed text is tried on examples (tests/directives.tests).
+- The order of `unsafe_parts`, that an unsafe part's replacements aren't followed, and that a part meets its own number first within an option (tests/model.tests). A status's printed text is tried on examples (tests/directives.tests, tests/approvals.tests).
+- That an assessment is the very same with and without approvals, down to which of several equally good parts it names (tests/model.tests).
 - That a reported cycle repeats no part but its first, and that your lookup's failure is passed on unchanged.
 - That the claims say what was meant. Reports and statuses are compared with a model that tries every possibility on five part numbers, even when each question gets a new answer (tests/model.tests).
 - That `stet add` warns of no panic or endless loop (slow/added_to_a_project.sh). That takes a minute on a new machine, so it's run by hand, from this folder.
 - Large inputs, such as a catalog with 500,000 parts in one line of replacements (test/large.stet).
 - That thousands of copies of each part, in any order, fit within limits on time and memory (test/many_copies.stet).
-- That 2,000 assemblies and 100 directives fit within limits on time and memory, even with 500 parts in each line of replacements (test/many_directives.stet).
+- That 2,000 assemblies and 100 directives fit within limits on time and memory, even with 500 parts in each line of replacements, or 500 approvals on each assembly (test/many_directives.stet).
