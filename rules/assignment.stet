@@ -64,8 +64,10 @@ pub fn assign(puzzle: Puzzle) -> List<Size?> {
 
   var stuck = Set<Size>()
   for requirement, group in puzzle.required.group_of {
-    // Each requirement so far is met, or its group can never make room, whatever moves later.
+    // A stuck group can never make room, whatever moves later.
     invariant matching.are_stuck(puzzle, stuck)
+
+    // Each requirement so far is met, or its group is stuck.
     invariant every i in 0..requirement {
       matching.chosen[i] is not none or stuck.has(puzzle.required.group_of[i])
     }

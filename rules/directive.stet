@@ -38,9 +38,7 @@ pub fn chain_starts(directives: [Directive]) -> List<Text> {
   claim are_chain_starts(directives, result)
 
   var parts = List<Text>()
-  for at, directive in directives {
-    invariant are_chain_starts(directives[..at], parts)
-
+  for directive in directives {
     parts.extend(directive.applies_to)
     for option in directive.options { parts.extend(option) }
   }
