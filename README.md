@@ -170,44 +170,48 @@ The list is searched for each directive that applies. With 500 approvals on each
 ## What's proved
 "The catalog" here means the answers that your lookup gave during the call. It's never asked about a part twice, so there's just one answer for each.
 
-Whenever `check` returns reports:
-- A compliant assembly has a different installed part for each required part, with a chain from the one that's required to the one that's installed.
-- Every step in a chain is an entry in the catalog, from the older part to the newer. A chain never repeats a part, and none of its parts is listed as a replacement for a later one.
+Both calls judge a list of required parts. For `check_directives`, that's the option shown, and the directive's unsafe parts meet none of it. Whenever either call returns:
+- A required part is met only by an installed part of its own, with a chain from the one to the other.
+- Every step in a chain is an entry in the catalog, from the older part to the newer. A chain never repeats a part or steps back to an older one.
 - No shorter chain joins the same two parts. Another installed part may have had a shorter one.
-- No required part leads into a cycle.
-- The lookup was asked about every installed part, and a compliant assembly has no forbidden pair. A report names each of an assembly's forbidden pairs once, and no others.
-- No other choice of chains would meet more of the required parts. So a part is called missing only if the directive can't be satisfied, and then every installed part that could stand in for it meets another requirement.
-- `is_compliant()` is true exactly when no part is missing and no pair is forbidden, and `missing_parts()` has just the missing parts.
+- As few parts as possible are called missing. If one is, every installed part that could stand in for it meets another requirement.
+- Each of an assembly's forbidden pairs is named once, and no others are. A compliant assembly has none.
+- The lookup was asked about every part that's installed, required or named in a directive.
+- No part that's required, under `applies_to` or in any option leads into a cycle.
 
-Whenever `check_directives` returns statuses:
+For `check`:
+- An assembly is compliant exactly when no part is missing and no pair is forbidden.
+- `missing_parts()` has every missing number, and no other.
+
+For `check_directives`:
+- An assembly is compliant exactly when every directive that applies is met or approved, and no pair is forbidden.
+- A directive applies exactly when its `applies_to` is empty, or the assembly holds one of those parts or a replacement for one. The chain that shows this is a shortest one.
+- The option shown has the fewest missing parts, and is the earliest in a tie.
+- A directive that applies is met exactly when no part is missing and none of its unsafe parts is installed. An approval never makes it met.
+- It's approved exactly when a part is missing, none of its unsafe parts is installed, and that same assembly carries an approval with its name. `approved_by` is then the first such approval's reference, and otherwise none.
 - An assembly is never compliant while it holds a part that a directive which applies to it calls unsafe, whatever approvals it carries.
-- A directive is called not applicable exactly when it lists parts to apply to, and the assembly holds none of them, and no replacement for one. Otherwise no chain from any of those to any installed part is shorter than the one that's shown.
-- What's said above of chains, missing parts and forbidden pairs holds here too. The required parts are those of the option shown, and the directive's unsafe parts meet none of them. But a compliant assembly may lack them if it carries an approval with that directive's name.
-- A directive that's shown as met has every part of its option, whatever approvals there are.
-- A directive is approved exactly when it applies, a part is missing, none of its unsafe parts is installed, and that same assembly carries an approval with its name. `approved_by` is then the first such approval's reference, and otherwise none.
-- However the parts were shared out, no other option would have fewer missing, and no earlier one as few.
 - `unsafe_parts` has each of the directive's unsafe numbers that's installed, once, with the position of every copy, and nothing else.
-- The lookup was asked about every part that a directive names, and no part under `applies_to` or in an option leads into a cycle.
-- `verdict()` and `is_compliant()` follow from those facts by the rules above.
 
-And for every call of either:
+And for every call of either, even one that fails:
 - A cycle that it reports is in the catalog, step by step. A required part leads to it, or one under `applies_to` or in an option.
-- It only asks about parts that are required or in a directive, installed, or named in an answer as a replacement. With no part asked about twice, it can't go round a cycle.
-- Each of its loops ends, and no index or sum in it can go out of range. It has no call of `panic`.
+- It only asks about parts that are required, in a directive, installed, or named in an answer as a replacement. It never goes round a cycle.
+- The package's own code never panics or loops forever.
 
 ### Where the proofs stop
+- **They cover the data, and not the printed text.** That the text says what the data does is only tested.
+- **Your input is taken at its word.** A pair is forbidden only if an entry lists those exact numbers, so a replacement doesn't inherit the older part's restrictions. An approval counts even if its reference is blank, and an empty option is always met.
 - **Your lookup is your own.** It may panic or never return. If it makes up new replacements without end, the check runs out of memory.
 - **A live catalog isn't frozen.** Two parts' entries may be read before and after someone's edit, and a verdict rests on both. If that matters, have the lookup read a snapshot, or within one transaction.
-- **A cycle that no required part leads to,** and none under `applies_to` or in an option, isn't reported, even among the installed or unsafe parts.
-- **The claims see the questions that go through `ask`** in rules/catalog.stet. That `ask` hands them to your lookup unchanged, and that nothing else calls the lookup, is only tested.
-- **They're proved for a lookup that can't fail, and one that fails with an Int.** The package only passes a failure on, so if your lookup fails with a `Cycle` of its own, nothing is proved of that cycle.
+- **Not every cycle is reported.** One that no part which is required, under `applies_to` or in an option leads to is ignored, even among the installed or unsafe parts.
+- **The last step to your lookup is only tested:** that each question reaches it unchanged, and that it's asked no others.
+- **The proofs were run with two kinds of lookup,** one that can't fail and one that fails with an Int. Your own failure, such as `UnknownPart` above, takes the Int's place and is only passed on. If your lookup fails with a `Cycle` of its own, nothing is proved of that cycle.
 - Nothing is proved about time or memory.
 
 ## What the compiler checks
 Checking never changes the catalog. The package uses no file or other port of its own, and the compiler refuses a lookup that edits a variable, writes a file or calls an operation that isn't `readonly`. test/readonly_lookup.sh tries all three on both calls. If a host provides your `readonly` operation, the compiler takes its word for that. In a web page, Stet's `readonly` stops less, and allows a plain request (`stet doc 16.3`).
 
 ## What's only tested
-- That a part meets a requirement for its own number first, the order of `missing_parts()`, and the printed text. These are tried on random directives of up to 40 parts (tests/wide.tests).
+- That a part meets a requirement for its own number first, the order of `missing_parts()` and how often it repeats each number, and the printed text. These are tried on random directives of up to 40 parts (tests/wide.tests).
 - The order of `unsafe_parts`, that an unsafe part's replacements aren't followed, and that a part meets its own number first within an option (tests/model.tests). A status's printed text is tried on examples (tests/directives.tests, tests/approvals.tests).
 - That an assessment is the very same with and without approvals, down to which of several equally good parts it names (tests/model.tests).
 - That a reported cycle repeats no part but its first, and that your lookup's failure is passed on unchanged.
