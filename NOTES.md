@@ -1,7 +1,7 @@
 # Notes
 
 ## Open questions about the spec
-- **Should an approval ever excuse an unsafe part?** The ticket on approvals says that any directive which would be NOT MET reads as approved, and that includes one whose unsafe part is still installed. That would break rule 9, which the ticket doesn't name: it only says that a compliant assembly may lack a required part. So for now such a directive stays NOT MET, with no word of the approval, until the unsafe part comes off. If the authority can approve leaving one on, rule 9 has to change.
+None.
 
 ## Rules that must always hold
 These hold for `check` and for `check_directives`. For the second, the required parts are those of one option of a directive that applies. Only the second looks at approvals.
@@ -21,7 +21,8 @@ These hold for `check` and for `check_directives`. For the second, the required 
 13. An assembly with no approvals is judged by its parts alone.
 
 ## Other rules
-The owner has settled these six:
+The owner has settled these seven:
+- An approval never excuses an unsafe part. The directive stays NOT MET until that part comes off.
 - Each required part needs an installed part of its own, and a number that is listed twice needs two. So an assembly in which one new part does the work of two old ones is missing a part.
 - A cycle that's reported fails the whole call, even for assemblies that hold the required part itself.
 - Any other cycle isn't reported, even if its parts are installed or are called unsafe. No verdict depends on it.
