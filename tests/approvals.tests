@@ -167,8 +167,41 @@ test "an approval doesn't excuse a forbidden pair" {
     """
 }
 
-test "an empty reference still counts" {
-  fleet = [Assembly { ..without_hinge, approvals: [approval("AD-7", "")] }]
-  status = check_directives([ad_7], fleet, entry)[0]
-  expect status.is_compliant() and status.directives[0].approved_by == ""
+fn with_references(name: Str, references: [Str]) -> Assembly {
+  approvals = references.map(reference => approval("AD-7", reference))
+  Assembly { name, installed: ["HOUSING"], approvals }
+}
+
+test "a blank reference is ignored, and doesn't hide a real one" {
+  fleet = [
+    with_references("a", [""]),
+    with_references("b", [" \t\u{A0}"]),
+    with_references("c", [" ", "AMOC-17"]),
+  ]
+
+  statuses = check_directives([ad_7], fleet, entry)
+  expect printed(statuses) == """
+    a: NOT COMPLIANT
+      AD-7: NOT MET
+        missing: HINGE
+    b: NOT COMPLIANT
+      AD-7: NOT MET
+        missing: HINGE
+    c: compliant
+      AD-7: approved by AMOC-17
+        missing: HINGE
+    """
+
+  expect statuses[..2].all(status => status.directives[0].approved_by is none)
+}
+
+test "no-break and zero-width spaces are blank too" {
+  blank = each("\u{202F}", "\u{2007}", "\u{200B}", "\u{2060}", "\u{FEFF}", "\r\n\u{3000}\u{200B}")
+  expect not check_directives([ad_7], [with_references("a", [blank])], entry)[0].is_compliant()
+}
+
+test "any other reference is kept as it's given" {
+  reference = each(" AMOC-17\u{A0}", "\u{200B}7", "-", "\u{1F}")
+  status = check_directives([ad_7], [with_references("a", [reference])], entry)[0]
+  expect status.is_compliant() and status.directives[0].approved_by == reference
 }
