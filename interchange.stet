@@ -386,17 +386,22 @@ spec fn was_covered(each: Directive, installed: [Text]) -> Bool {
   }
 }
 
-// A directive that's shown as met has its parts, and one that's shown as approved has its approval.
+// A directive that's shown as met has its parts, and one that's shown as approved has its approval,
+// and a reference that an auditor can look up.
 spec fn is_earned(each: Directive, assembly: Assembly, shown: DirectiveStatus) -> Bool {
   match shown.verdict() {
     :met => shown.assessment is some(found) and has_an_option(each, assembly.installed, found)
     :approved => has_approval(assembly, each)
+      and shown.approved_by is some(reference)
+      and not reference.is_blank()
     :not_met | :not_applicable => true
   }
 }
 
 spec fn has_approval(assembly: Assembly, each: Directive) -> Bool {
-  any carried in assembly.approvals { carried.directive == each.name }
+  any carried in assembly.approvals {
+    carried.directive == each.name and not carried.reference.is_blank()
+  }
 }
 
 // The assembly has every part of the option that's shown, unless there are no options.

@@ -193,14 +193,30 @@ type Options = List<FewParts> where it.size <= 3
 data DrawnDirective { name: Name, applies_to: FewParts, unsafe: FewParts, options: Options }
 type Directives = List<DrawnDirective> where it.size <= 3
 
-// Each approval's reference is made from its position.
-data DrawnAssembly { installed: List<Part>, approvals: List<Name> }
+// What a planner's sheet may have for a reference. A real one is numbered by its position.
+type Cell = real | padded | empty | spaces
+data DrawnApproval { directive: Name, cell: Cell }
+
+fn DrawnApproval.reference(self, position: Int) -> Text {
+  match @cell {
+    :real => "AMOC-{position}"
+    :padded => " \u{200B}AMOC-{position}\u{A0}"
+    :empty => ""
+    :spaces => " \t\n\u{A0}\u{200B}\u{FEFF}"
+  }
+}
+
+fn DrawnApproval.counts_for(self, name: Name) -> Bool {
+  @directive == name and @cell is :real | :padded
+}
+
+data DrawnAssembly { installed: List<Part>, approvals: List<DrawnApproval> }
 type DrawnFleet = List<DrawnAssembly> where it.size <= 3
 
 fn DrawnAssembly.built(self) -> Assembly {
   approvals = List.filled_by(@approvals.size, i => Approval {
-    directive: @approvals[i].name,
-    reference: "AMOC-{i}",
+    directive: @approvals[i].directive.name,
+    reference: @approvals[i].reference(i),
   })
 
   Assembly { name: "any", installed: names(@installed), approvals }
@@ -295,9 +311,9 @@ fn World.expect_status(
   for i, drawn in directives {
     if verdicts[i] == :not_met
         and not installed.any(part => drawn.unsafe.has(part))
-        and assembly.approvals.find(drawn.name) is some(first) {
+        and assembly.approvals.find_where(each => each.counts_for(drawn.name)) is some(first) {
       verdicts[i] = :approved
-      expect status.directives[i].approved_by == "AMOC-{first}"
+      expect status.directives[i].approved_by == assembly.approvals[first].reference(first)
     } else {
       expect status.directives[i].approved_by is none
     }
