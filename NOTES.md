@@ -19,6 +19,7 @@ These hold for `check` and for `check_directives`. For the second, the required 
 11. An approval affects only the assembly that carries it, and only directives with the name that it gives.
 12. A directive is never shown as met because of an approval, and never as approved without one.
 13. An assembly with no approvals is judged by its parts alone.
+14. No directive is approved by a blank reference.
 
 ## Other rules
 The owner has settled these seven:
@@ -37,5 +38,5 @@ And also:
 - With no required parts, `check` passes any assembly that has no forbidden pair.
 - An option with no parts has nothing missing, so the directive's other options needn't be met.
 - Two directives may have the same name, and each gets its own line.
-- An approval's reference is shown as it's given, and an empty one still counts.
+- A reference is blank if it has only Unicode white space and the zero-width characters U+200B to U+200D, U+2060 and U+FEFF. Other invisible characters, such as a direction mark, make it count.
 - If a call could fail in several ways, such as a cycle and an unknown part, it fails with the first that it meets.

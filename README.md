@@ -162,6 +162,7 @@ repaired: compliant
 - **An approval excuses missing parts.** The directive is `:approved` in place of `:not_met`, and doesn't count against the assembly. Its `assessment` still has what's missing, so look at `verdict()` before you order parts, as the demo does.
 - **It doesn't excuse an unsafe part or a forbidden pair.** While one of the directive's unsafe parts is installed, the directive stays NOT MET, and the approval isn't shown.
 - **It isn't shown if it isn't needed,** because the directive is met or doesn't apply.
+- **A blank reference is no approval.** One that's empty or only white space, including no-break and zero-width spaces, is ignored, and doesn't hide a later one. Any other reference is kept as you give it.
 - **Names are compared exactly.** An approval covers every directive with that name, and is ignored if the call has none. If several name one directive, the first is shown.
 - **`check` ignores approvals.**
 
@@ -188,7 +189,7 @@ For `check_directives`:
 - A directive applies exactly when its `applies_to` is empty, or the assembly holds one of those parts or a replacement for one. The chain that shows this is a shortest one.
 - The option shown has the fewest missing parts, and is the earliest in a tie.
 - A directive that applies is met exactly when no part is missing and none of its unsafe parts is installed. An approval never makes it met.
-- It's approved exactly when a part is missing, none of its unsafe parts is installed, and that same assembly carries an approval with its name. `approved_by` is then the first such approval's reference, and otherwise none.
+- It's approved exactly when a part is missing, none of its unsafe parts is installed, and that same assembly carries an approval with its name and a reference that isn't blank. `approved_by` is then the first such approval's reference, and otherwise none.
 - An assembly is never compliant while it holds a part that a directive which applies to it calls unsafe, whatever approvals it carries.
 - `unsafe_parts` has each of the directive's unsafe numbers that's installed, once, with the position of every copy, and nothing else.
 
@@ -199,7 +200,7 @@ And for every call of either, even one that fails:
 
 ### Where the proofs stop
 - **They cover the data, and not the printed text.** That the text says what the data does is only tested.
-- **Your input is taken at its word.** A pair is forbidden only if an entry lists those exact numbers, so a replacement doesn't inherit the older part's restrictions. An approval counts even if its reference is blank, and an empty option is always met.
+- **Your input is taken at its word.** A pair is forbidden only if an entry lists those exact numbers, so a replacement doesn't inherit the older part's restrictions. An approval counts whether or not the authority issued its reference, and an empty option is always met.
 - **Your lookup is your own.** It may panic or never return. If it makes up new replacements without end, the check runs out of memory.
 - **A live catalog isn't frozen.** Two parts' entries may be read before and after someone's edit, and a verdict rests on both. If that matters, have the lookup read a snapshot, or within one transaction.
 - **Not every cycle is reported.** One that no part which is required, under `applies_to` or in an option leads to is ignored, even among the installed or unsafe parts.

@@ -3,19 +3,24 @@
 import ./status { Assessment }
 
 // `directive` is a directive's exact name, and `reference` is the authority's, such as AMOC-17.
+// An approval whose reference is blank is ignored, since an auditor would have nothing to look up.
 pub data Approval { directive: Text, reference: Text }
 
-// Says that this is the reference of the first approval that gives this name.
+spec fn counts_for(approval: Approval, name: Str) -> Bool {
+  approval.directive == name and not approval.reference.is_blank()
+}
+
+// Says that this is the reference of the first approval that counts for this name.
 spec fn is_first_reference(approvals: [Approval], name: Str, reference: Str) -> Bool {
   any i in 0..approvals.size {
-    approvals[i].directive == name
+    counts_for(approvals[i], name)
       and approvals[i].reference == reference
-      and every j in 0..i { approvals[j].directive != name }
+      and every j in 0..i { not counts_for(approvals[j], name) }
   }
 }
 
 // A directive has a reference exactly when a part is missing, no unsafe part is installed, and an
-// approval gives its name.
+// approval counts for it.
 pub spec fn is_right_reference(
   approvals: [Approval],
   name: Str,
@@ -28,7 +33,7 @@ pub spec fn is_right_reference(
   if reference is some(shown) {
     is_excusable and is_first_reference(approvals, name, shown)
   } else {
-    not is_excusable or every approval in approvals { approval.directive != name }
+    not is_excusable or every approval in approvals { not counts_for(approval, name) }
   }
 }
 
@@ -38,7 +43,8 @@ pub fn approved_by(approvals: [Approval], name: Str, assessment: Assessment?) ->
   claim is_right_reference(approvals, name, assessment, result)
 
   found = try assessment
-  approval = try approvals.first_where(each => each.directive == name)
+  approval =
+    try approvals.first_where(each => each.directive == name and not each.reference.is_blank())
   is_needed = found.findings.any(finding => finding is :missing(_))
   if is_needed and found.unsafe_parts.is_empty() { approval.reference } else { none }
 }
