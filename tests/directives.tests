@@ -240,3 +240,29 @@ test "an unsafe part's replacements aren't followed" {
     == "door: compliant\n  AD-7: met"
   expect asked() == ["HINGE", "X"]
 }
+
+// What the call prints, whether it returns or fails.
+fn outcome(directives: [Directive], fleet: [Assembly]) -> Text {
+  printed(directives, fleet) catch failure { "{failure}" }
+}
+
+const ad_7 = Directive { name: "AD-7", options: [["HINGE"]] }
+
+test "an empty option doesn't meet a directive" {
+  fleet = [Assembly { name: "a", installed: ["PUMP-1"] }]
+  expect outcome([Directive { name: "AD-8", options: [["PUMP-2"], []] }], fleet)
+    == "directive 1, AD-8: option 2 is empty"
+}
+
+test "the earliest empty option is refused, before the lookup is asked anything" {
+  ad_8 = Directive {
+    name: "AD-8",
+    applies_to: ["pump-1"],
+    unsafe: ["PUMP-1"],
+    options: [["PUMP-2"], [], []],
+  }
+
+  directives = [ad_7, ad_8, Directive { name: "AD-9" }]
+  expect outcome(directives, each([door], [])) == "directive 2, AD-8: option 2 is empty"
+  expect asked().is_empty()
+}
