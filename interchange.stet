@@ -404,11 +404,13 @@ spec fn has_approval(assembly: Assembly, each: Directive) -> Bool {
   }
 }
 
-// The assembly has every part of the option that's shown, unless there are no options.
+// The option that's shown requires something, and the assembly has all of it, unless there are no
+// options.
 spec fn has_an_option(each: Directive, installed: [Text], found: Assessment) -> Bool {
   each.options.size == 0
     or (found.option is some(shown)
       and shown < each.options.size
+      and each.options[shown].size > 0
       and has_every_part(each.options[shown], installed, found.findings))
 }
 
