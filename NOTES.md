@@ -19,7 +19,7 @@ These hold for `check` and for `check_directives`. For the second, the required 
 11. An approval affects only the assembly that carries it, and only directives with the name that it gives.
 12. A directive is never shown as met because of an approval, and never as approved without one.
 13. An assembly with no approvals is judged by its parts alone.
-14. No directive is approved by a blank reference.
+14. No directive is approved by a blank reference, or met by an empty option.
 
 ## Other rules
 The owner has settled these seven:
@@ -36,7 +36,6 @@ And also:
 - A part that is listed as incompatible with itself may be installed once, but not twice.
 - If several installed parts would serve equally well, a report or a status may name any of them.
 - With no required parts, `check` passes any assembly that has no forbidden pair.
-- An option with no parts has nothing missing, so the directive's other options needn't be met.
 - Two directives may have the same name, and each gets its own line.
 - A reference is blank if it has only Unicode white space and the zero-width characters U+200B to U+200D, U+2060 and U+FEFF. Other invisible characters, such as a direction mark, make it count.
-- If a call could fail in several ways, such as a cycle and an unknown part, it fails with the first that it meets.
+- If a call could fail in several ways, such as a cycle and an unknown part, it fails with the first that it meets. A refused directive always comes first.

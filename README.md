@@ -123,7 +123,8 @@ A list that you leave out is empty.
 - **`options`.** Each is a list of required parts, judged as `check` does. They can't be combined. The status shows the one with the fewest missing parts, the earliest in a tie. With no options, nothing is required.
 - **A directive that applies is met** if the option shown has nothing missing, and none of its unsafe parts is installed. Each is judged alone, so one installed part may serve several.
 - **The lookup** is as for `check`. It's asked about every part that's installed or that a directive names, so a strict one catches a mistyped number. An unsafe part's replacements aren't followed just because it's unsafe.
-- **It fails** with your lookup's own failure, or with a `Cycle` that a part under `applies_to` or in any option leads to, even if that directive applies to nothing. Then there are no statuses.
+- **It refuses a directive that has an empty option,** which any assembly would meet. The whole call fails with an `InvalidDirective` before the lookup is asked anything, even if that directive applies to nothing or there are no assemblies.
+- **It also fails** with your lookup's own failure, or with a `Cycle` that a part under `applies_to` or in any option leads to, even if that directive applies to nothing. Then there are no statuses.
 
 | In a `Status` | What it is |
 |-|-|
@@ -137,6 +138,13 @@ A list that you leave out is empty.
 | `option`, `option_count` | Which option is shown, or none if there are none, and how many there are. `option` counts from 0, as positions do, and is printed from 1 |
 | `findings` | As in a `Report`, for that option |
 | `unsafe_parts` | Each unsafe number that's installed, once and in the directive's order, as its `part` and the `positions` of its copies |
+
+| In an `InvalidDirective` | What it is |
+|-|-|
+| `name`, `position` | The earliest directive that's refused, and where it is in `directives` |
+| `empty_option` | Where its earliest empty option is |
+
+Both places count from 0, and are printed from 1, as in `directive 2, AD-8: option 2 is empty`.
 
 Checking 2,000 assemblies of 200 parts against 100 directives, each of which lists 15 parts, takes about a second and a half. It takes longer if most of an assembly's part numbers can stand in for each listed part: with all 200 in one line of replacements, five listed parts take over two seconds.
 
@@ -185,6 +193,7 @@ For `check`:
 - `missing_parts()` has every missing number, and no other.
 
 For `check_directives`:
+- A call is refused exactly when a directive has an empty option. The refusal names the earliest such directive and its earliest empty option, and the lookup is asked nothing.
 - An assembly is compliant exactly when every directive that applies is met or approved, and no pair is forbidden.
 - A directive applies exactly when its `applies_to` is empty, or the assembly holds one of those parts or a replacement for one. The chain that shows this is a shortest one.
 - The option shown has the fewest missing parts, and is the earliest in a tie.
@@ -200,12 +209,12 @@ And for every call of either, even one that fails:
 
 ### Where the proofs stop
 - **They cover the data, and not the printed text.** That the text says what the data does is only tested.
-- **Your input is taken at its word.** A pair is forbidden only if an entry lists those exact numbers, so a replacement doesn't inherit the older part's restrictions. An approval counts whether or not the authority issued its reference, and an empty option is always met.
+- **Your input is taken at its word.** A pair is forbidden only if an entry lists those exact numbers, so a replacement doesn't inherit the older part's restrictions. An approval counts whether or not the authority issued its reference.
 - **Your lookup is your own.** It may panic or never return. If it makes up new replacements without end, the check runs out of memory.
 - **A live catalog isn't frozen.** Two parts' entries may be read before and after someone's edit, and a verdict rests on both. If that matters, have the lookup read a snapshot, or within one transaction.
 - **Not every cycle is reported.** One that no part which is required, under `applies_to` or in an option leads to is ignored, even among the installed or unsafe parts.
 - **The last step to your lookup is only tested:** that each question reaches it unchanged, and that it's asked no others.
-- **The proofs were run with two kinds of lookup,** one that can't fail and one that fails with an Int. Your own failure, such as `UnknownPart` above, takes the Int's place and is only passed on. If your lookup fails with a `Cycle` of its own, nothing is proved of that cycle.
+- **The proofs were run with two kinds of lookup,** one that can't fail and one that fails with an Int. Your own failure, such as `UnknownPart` above, takes the Int's place and is only passed on. If your lookup fails with a `Cycle` or an `InvalidDirective` of its own, nothing is proved of that failure.
 - Nothing is proved about time or memory.
 
 ## What the compiler checks

@@ -17,6 +17,7 @@ import ./rules/directive {
 import ./rules/groups { Groups }
 import ./rules/index { Holdings, Index }
 import ./rules/mixing { are_forbidden_pairs, forbidden_pairs, read_restrictions, was_restricted }
+import ./rules/refusal { first_invalid, is_first_invalid, is_valid }
 import ./rules/replacements {
   Replacements, was_listed, was_listed_as_cycle, was_listed_as_route, was_named,
 }
@@ -33,6 +34,7 @@ pub type Chain = report.Chain
 pub type ForbiddenPair = mixing.ForbiddenPair
 pub type Cycle = replacements.Cycle
 pub type Directive = directive.Directive
+pub type InvalidDirective = refusal.InvalidDirective
 pub type Approval = approval.Approval
 pub type Status = status.Status
 pub type DirectiveStatus = status.DirectiveStatus
@@ -128,16 +130,23 @@ pub fn check<E>(
 // part may serve several. An assembly's approval for a directive excuses its missing parts, unless
 // one of its unsafe parts is installed.
 //
-// It fails if `lookup` fails, or if the replacements of a part under `applies_to` or in any option
-// lead into a cycle, even if that directive applies to nothing.
+// It fails with an `InvalidDirective`, before `lookup` is asked anything, if a directive has an
+// empty option. It also fails if `lookup` fails, or if the replacements of a part under
+// `applies_to` or in any option lead into a cycle, even if that directive applies to nothing.
 pub fn check_directives<E>(
   directives: [Directive],
   assemblies: [Assembly],
   lookup: readonly fn(Str) -> Entry fails E,
-) -> List<Status> fails Cycle | E {
+) -> List<Status> fails InvalidDirective | Cycle | E {
   claim if succeeds {
     result.size == assemblies.size
       and every i in 0..result.size { result[i].assembly == assemblies[i].name }
+  }
+
+  // A call is refused exactly when a directive isn't valid, and then the lookup is asked nothing.
+  claim (fails InvalidDirective) == any each in directives { not is_valid(each) }
+  claim if fails InvalidDirective(found) {
+    is_first_invalid(directives, found) and ask never called
   }
 
   // No part is asked about twice, none is made up, and none that a directive names is left out.
@@ -216,6 +225,8 @@ pub fn check_directives<E>(
       every j, each in directives { is_earned(each, assemblies[i], result[i].directives[j]) }
     }
   }
+
+  if first_invalid(directives) is some(invalid) { fail invalid }
 
   starts = chain_starts(directives)
   replacements = Replacements.read(starts, lookup)

@@ -20,6 +20,7 @@ pub data Directive {
   // Just these exact numbers must come off. They meet none of this directive's requirements.
   unsafe: List<Text> = [],
   // Each is a list of required parts, and any one of them will do. With none, nothing is required.
+  // An empty one is refused.
   options: List<List<Text>> = [],
 }
 

@@ -38,7 +38,7 @@ test "the option shown has the fewest missing parts, and not the most that are m
 
 test "the earliest option wins a tie" {
   expect option_shown([["X", "Y"], ["B", "X"], ["X"]], ["B"]) == 1
-  expect option_shown([["A1"], ["A3"], []], ["A3"]) == 0
+  expect option_shown([["A1"], ["A3"], ["A2"]], ["A3"]) == 0
 }
 
 test "options can't be combined" {
@@ -47,7 +47,7 @@ test "options can't be combined" {
 }
 
 expect option_shown([], ["B"]) is none
-expect option_shown([["X"], []], ["B"]) == 1
+expect option_shown([["X"], ["B"]], ["B"]) == 1
 
 test "each unsafe number is named once, in the directive's order, with all of its copies" {
   directive = Directive { name: "AD", unsafe: ["V", "A1", "U", "V"] }

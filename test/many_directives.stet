@@ -1,7 +1,9 @@
 // Checking 2,000 assemblies of 200 parts against 100 directives of a few parts each should take a
 // few seconds at most. Each case here runs under a limit on time and memory.
 
-import interchange { Approval, Assembly, Cycle, Directive, Entry, check_directives }
+import interchange {
+  Approval, Assembly, Cycle, Directive, Entry, InvalidDirective, check_directives,
+}
 import tasks
 
 const line_count = 200
@@ -63,7 +65,7 @@ fn many_approvals() -> Bool {
     .all(status => status.directives.all(each => each.verdict() == :approved))
 }
 
-fn passes(name: Str, is_right: concurrent fn() -> Bool fails Cycle) -> Bool {
+fn passes(name: Str, is_right: concurrent fn() -> Bool fails InvalidDirective | Cycle) -> Bool {
   start = Clock.monotonic()
   limits = tasks.Limits { cpu: :total(10s), memory: 1 << 30 }
   was_right = tasks.isolated(limits: limits, is_right) catch tasks.StopReport(stop) {

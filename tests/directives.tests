@@ -1,6 +1,8 @@
 // Checks whole directives through the public call, with a lookup that refuses an unknown part.
 
-import interchange { Assembly, Cycle, Directive, Entry, Status, UnsafePart, check_directives }
+import interchange {
+  Assembly, Cycle, Directive, Entry, InvalidDirective, Status, UnsafePart, check_directives,
+}
 
 port Catalog {
   entry(part: Str) readonly -> Entry?
@@ -220,7 +222,7 @@ test "a mistyped number fails the call, in whichever list it is" {
   mistyped = each(
     Directive { ..ad_6, unsafe: ["pump-1"] },
     Directive { ..ad_6, applies_to: ["HOUSING", "pump-1"] },
-    Directive { ..ad_6, options: [[], ["pump-1"]] },
+    Directive { ..ad_6, options: [["HINGE"], ["pump-1"]] },
   )
 
   expect statuses([mistyped], each([door], [])) fails UnknownPart { part: "pump-1" }
@@ -264,5 +266,11 @@ test "the earliest empty option is refused, before the lookup is asked anything"
 
   directives = [ad_7, ad_8, Directive { name: "AD-9" }]
   expect outcome(directives, each([door], [])) == "directive 2, AD-8: option 2 is empty"
+  expect statuses(directives, [door]) fails InvalidDirective {
+    name: "AD-8",
+    position: 1,
+    empty_option: 1,
+  }
+
   expect asked().is_empty()
 }

@@ -1,8 +1,8 @@
 // Compares the package with a slow model that tries every possibility.
 
 import interchange {
-  Approval, Assembly, Assessment, Chain, Cycle, Directive, Entry, Report, Status, Verdict, check,
-  check_directives,
+  Approval, Assembly, Assessment, Chain, Cycle, Directive, Entry, InvalidDirective, Report, Status,
+  Verdict, check, check_directives,
 }
 
 // There are few parts, so that chains and restrictions often overlap.
@@ -233,6 +233,16 @@ fn named(drawn: [DrawnDirective]) -> List<Directive> {
   })
 }
 
+fn DrawnDirective.is_refused(self) -> Bool { @options.has([]) }
+
+// Many drawn directives would be refused, so this mends them for the tests of what's accepted.
+fn accepted(drawn: [DrawnDirective]) -> List<DrawnDirective> {
+  drawn.map(each => DrawnDirective {
+    ..each,
+    options: each.options.filter(option => not option.is_empty()),
+  })
+}
+
 fn World.covers(self, applies_to: [Part], installed: [Part], steps: Int = 5) -> Bool {
   applies_to.any(part => installed.any(held => @leads(part, held, steps)))
 }
@@ -355,18 +365,19 @@ test "whole directives, with any catalog" (
   directives: Directives,
   fleet: DrawnFleet,
 ) {
-  world.expect_statuses(directives, fleet)
+  world.expect_statuses(accepted(directives), fleet)
 }
 
 test "whole directives, with no cycle" (world: World, directives: Directives, fleet: DrawnFleet) {
   replacements = world.replacements.filter(((older, newer)) => Int(older) < Int(newer))
-  World { ..world, replacements }.expect_statuses(directives, fleet)
+  World { ..world, replacements }.expect_statuses(accepted(directives), fleet)
 }
 
 test "whole directives, with a catalog that keeps changing" (
-  directives: Directives,
+  unmended: Directives,
   fleet: DrawnFleet,
 ) {
+  directives = accepted(unmended)
   assemblies = fleet.map(drawn => drawn.built())
   statuses = check_directives(named(directives), assemblies, from_live_catalog)
   answers = live_answers()
@@ -380,4 +391,21 @@ test "whole directives, with a catalog that keeps changing" (
       or fleet.any(assembly => assembly.installed.has(part))
     expect LiveCatalog.entry.calls.any(call => call.args.part == part) == is_needed
   }
+}
+
+test "whole directives, which may be refused" (directives: Directives, fleet: DrawnFleet) {
+  assemblies = fleet.map(drawn => drawn.built())
+  first = directives.find_where(drawn => drawn.is_refused())
+  _ = check_directives(
+    named(directives),
+    assemblies,
+    from_live_catalog,
+  ) catch InvalidDirective(found) {
+    expect first == found.position and LiveCatalog.entry.calls.is_empty()
+    refused = directives[found.position]
+    expect found.name == refused.name.name and refused.options.find([]) == found.empty_option
+    return
+  }
+
+  expect first is none
 }
