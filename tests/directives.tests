@@ -274,3 +274,24 @@ test "the earliest empty option is refused, before the lookup is asked anything"
 
   expect asked().is_empty()
 }
+
+const ad_9 = Directive { name: "AD-9", applies_to: ["PUMP-1"] }
+
+test "a directive that asks for nothing is refused, even with no assemblies" {
+  a = Assembly { name: "a", installed: ["PUMP-1"] }
+  expect outcome([ad_9], each([a], [])) == "directive 1, AD-9: no options and no unsafe parts"
+  expect asked().is_empty()
+}
+
+test "the earliest refused directive is named, whichever its fault" {
+  expect outcome([ad_7, ad_9, Directive { name: "AD-8", options: [[]] }], [door])
+    == "directive 2, AD-9: no options and no unsafe parts"
+  expect outcome([Directive { name: "AD-8", options: [[]] }, ad_9], [door])
+    == "directive 1, AD-8: option 1 is empty"
+}
+
+test "an unsafe part is enough to ask for" {
+  fleet = [Assembly { name: "a", installed: ["PUMP-2"] }]
+  expect outcome([Directive { ..ad_9, unsafe: ["PUMP-1"] }], fleet)
+    == "a: compliant\n  AD-9: met\n    applies: PUMP-1 -> PUMP-2"
+}
