@@ -415,10 +415,10 @@ spec fn has_approval(assembly: Assembly, each: Directive) -> Bool {
   }
 }
 
-// The option that's shown requires something, and the assembly has all of it, unless there are no
-// options.
+// The option that's shown requires something, and the assembly has all of it. A directive with no
+// options has to ask for a part to come off instead.
 spec fn has_an_option(each: Directive, installed: [Text], found: Assessment) -> Bool {
-  each.options.size == 0
+  (each.options.size == 0 and each.unsafe.size > 0)
     or (found.option is some(shown)
       and shown < each.options.size
       and each.options[shown].size > 0
