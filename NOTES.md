@@ -19,7 +19,7 @@ These hold for `check` and for `check_directives`. For the second, the required 
 11. An approval affects only the assembly that carries it, and only directives with the name that it gives.
 12. A directive is never shown as met because of an approval, and never as approved without one.
 13. An assembly with no approvals is judged by its parts alone.
-14. No directive is approved by a blank reference, or met by an empty option.
+14. No directive is approved by a blank reference, or met by an empty option or by asking for nothing.
 
 ## Other rules
 The owner has settled these seven:

@@ -120,10 +120,10 @@ A list that you leave out is empty.
 
 - **`applies_to`.** A directive applies to an assembly that holds one of these parts, or a part that a chain of replacements leads to from one. That part may still meet a requirement. With an empty list, it applies to every assembly.
 - **`unsafe`.** Just these exact numbers must come off. An unsafe part meets none of this directive's requirements, but a chain may pass through its number. Holding one doesn't by itself make the directive apply.
-- **`options`.** Each is a list of required parts, judged as `check` does. They can't be combined. The status shows the one with the fewest missing parts, the earliest in a tie. With no options, nothing is required.
+- **`options`.** Each is a list of required parts, judged as `check` does. They can't be combined. The status shows the one with the fewest missing parts, the earliest in a tie. With no options, the unsafe parts just have to come off.
 - **A directive that applies is met** if the option shown has nothing missing, and none of its unsafe parts is installed. Each is judged alone, so one installed part may serve several.
 - **The lookup** is as for `check`. It's asked about every part that's installed or that a directive names, so a strict one catches a mistyped number. An unsafe part's replacements aren't followed just because it's unsafe.
-- **It refuses a directive that has an empty option,** which any assembly would meet. The whole call fails with an `InvalidDirective` before the lookup is asked anything, even if that directive applies to nothing or there are no assemblies.
+- **It refuses a directive that has an empty option, or has no options and no unsafe parts.** A blank cell or a mistyped column can make one, and it would pass an assembly that hasn't had the work done. The whole call fails with an `InvalidDirective` before the lookup is asked anything, even if that directive applies to nothing or there are no assemblies.
 - **It also fails** with your lookup's own failure, or with a `Cycle` that a part under `applies_to` or in any option leads to, even if that directive applies to nothing. Then there are no statuses.
 
 | In a `Status` | What it is |
@@ -142,9 +142,9 @@ A list that you leave out is empty.
 | In an `InvalidDirective` | What it is |
 |-|-|
 | `name`, `position` | The earliest directive that's refused, and where it is in `directives` |
-| `empty_option` | Where its earliest empty option is |
+| `empty_option` | Where its earliest empty option is, or none if it has no options and no unsafe parts |
 
-Both places count from 0, and are printed from 1, as in `directive 2, AD-8: option 2 is empty`.
+Both places count from 0, and are printed from 1, as in `directive 2, AD-8: option 2 is empty` or `directive 1, AD-9: no options and no unsafe parts`. `check` refuses nothing of this kind, and accepts an empty list of required parts.
 
 Checking 2,000 assemblies of 200 parts against 100 directives, each of which lists 15 parts, takes about a second and a half. It takes longer if most of an assembly's part numbers can stand in for each listed part: with all 200 in one line of replacements, five listed parts take over two seconds.
 
@@ -193,7 +193,7 @@ For `check`:
 - `missing_parts()` has every missing number, and no other.
 
 For `check_directives`:
-- A call is refused exactly when a directive has an empty option. The refusal names the earliest such directive and its earliest empty option, and the lookup is asked nothing.
+- A call is refused exactly when a directive has an empty option, or has no options and no unsafe parts. The refusal names the earliest such directive and its earliest empty option, and the lookup is asked nothing.
 - An assembly is compliant exactly when every directive that applies is met or approved, and no pair is forbidden.
 - A directive applies exactly when its `applies_to` is empty, or the assembly holds one of those parts or a replacement for one. The chain that shows this is a shortest one.
 - The option shown has the fewest missing parts, and is the earliest in a tie.

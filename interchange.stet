@@ -131,8 +131,9 @@ pub fn check<E>(
 // one of its unsafe parts is installed.
 //
 // It fails with an `InvalidDirective`, before `lookup` is asked anything, if a directive has an
-// empty option. It also fails if `lookup` fails, or if the replacements of a part under
-// `applies_to` or in any option lead into a cycle, even if that directive applies to nothing.
+// empty option, or has no options and no unsafe parts. It also fails if `lookup` fails, or if the
+// replacements of a part under `applies_to` or in any option lead into a cycle. A directive can
+// fail the call even if it applies to nothing.
 pub fn check_directives<E>(
   directives: [Directive],
   assemblies: [Assembly],

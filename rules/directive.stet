@@ -19,8 +19,8 @@ pub data Directive {
   applies_to: List<Text> = [],
   // Just these exact numbers must come off. They meet none of this directive's requirements.
   unsafe: List<Text> = [],
-  // Each is a list of required parts, and any one of them will do. With none, nothing is required.
-  // An empty one is refused.
+  // Each is a list of required parts, and any one of them will do. None may be empty. There may be
+  // no options only if there are unsafe parts.
   options: List<List<Text>> = [],
 }
 

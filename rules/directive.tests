@@ -13,7 +13,7 @@ fn assessed(directive: Directive, installed: [Text]) -> Assessment {
 }
 
 fn option_shown(options: [List<Text>], installed: [Text]) -> Size? {
-  assessed(Directive { name: "AD", options }, installed).option
+  assessed(Directive { name: "AD", unsafe: ["U"], options }, installed).option
 }
 
 test "an unsafe part or a required one doesn't make a directive apply" {
@@ -23,7 +23,7 @@ test "an unsafe part or a required one doesn't make a directive apply" {
 
 test "a directive that names no part to apply to applies even to an empty assembly" {
   expect judged(Directive { name: "AD", options: [["A1"]] }, []).verdict() == :not_met
-  expect judged(Directive { name: "AD" }, []).verdict() == :met
+  expect judged(Directive { name: "AD", unsafe: ["U"] }, []).verdict() == :met
 }
 
 test "the part that makes a directive apply may meet its requirement" {

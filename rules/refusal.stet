@@ -1,4 +1,4 @@
-// Finds a directive that any assembly would meet, as a blank cell in a planner's sheet can make.
+// Finds a directive with a gap that would pass an assembly, such as a blank cell in a sheet leaves.
 
 import ./directive { Directive }
 
@@ -7,18 +7,25 @@ pub data InvalidDirective {
   name: Text,
   // Where it is in the call's `directives`.
   position: Size,
-  // Where its earliest empty option is.
-  empty_option: Size,
+  // Where its earliest empty option is, or none if it has no options and no unsafe parts.
+  empty_option: Size?,
 }
 
 InvalidDirective is Shown {
   fn text(self) -> Text {
-    "directive {@position + 1}, {@name}: option {@empty_option + 1} is empty"
+    reason = if @empty_option is some(option) {
+      "option {option + 1} is empty"
+    } else {
+      "no options and no unsafe parts"
+    }
+
+    "directive {@position + 1}, {@name}: {reason}"
   }
 }
 
 pub spec fn is_valid(directive: Directive) -> Bool {
-  every option in directive.options { option.size > 0 }
+  (directive.options.size > 0 or directive.unsafe.size > 0)
+    and every option in directive.options { option.size > 0 }
 }
 
 // Says that this is the earliest directive that isn't valid, with its earliest empty option.
@@ -30,7 +37,8 @@ pub spec fn is_first_invalid(directives: [Directive], found: InvalidDirective) -
     and is_first_empty(directives[found.position].options, found.empty_option)
 }
 
-spec fn is_first_empty(options: [List<Text>], at: Size) -> Bool {
+spec fn is_first_empty(options: [List<Text>], option: Size?) -> Bool {
+  at = option else return options.size == 0
   at < options.size and options[at].size == 0 and every i in 0..at { options[i].size > 0 }
 }
 
@@ -42,7 +50,9 @@ pub fn first_invalid(directives: [Directive]) -> InvalidDirective? {
   }
 
   for position, directive in directives {
-    if directive.options.find_where(option => option.is_empty()) is some(empty_option) {
+    empty_option = directive.options.find_where(option => option.is_empty())
+    asks_nothing = directive.options.is_empty() and directive.unsafe.is_empty()
+    if empty_option is not none or asks_nothing {
       return InvalidDirective { name: directive.name, position, empty_option }
     }
   }

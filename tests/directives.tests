@@ -218,7 +218,7 @@ test "no options, and a forbidden pair" {
 }
 
 test "a mistyped number fails the call, in whichever list it is" {
-  ad_6 = Directive { name: "AD-6", applies_to: ["HOUSING"] }
+  ad_6 = Directive { name: "AD-6", applies_to: ["HOUSING"], unsafe: ["PUMP-1"] }
   mistyped = each(
     Directive { ..ad_6, unsafe: ["pump-1"] },
     Directive { ..ad_6, applies_to: ["HOUSING", "pump-1"] },
@@ -230,7 +230,7 @@ test "a mistyped number fails the call, in whichever list it is" {
 
 test "a cycle fails the call, even if its directive applies to nothing" {
   directive = each(
-    Directive { name: "AD-7", applies_to: ["X"] },
+    Directive { name: "AD-7", applies_to: ["X"], options: [["UNIT-9"]] },
     Directive { name: "AD-7", applies_to: ["HOUSING"], options: [["UNIT-9"], ["X"]] },
   )
 
@@ -280,6 +280,12 @@ const ad_9 = Directive { name: "AD-9", applies_to: ["PUMP-1"] }
 test "a directive that asks for nothing is refused, even with no assemblies" {
   a = Assembly { name: "a", installed: ["PUMP-1"] }
   expect outcome([ad_9], each([a], [])) == "directive 1, AD-9: no options and no unsafe parts"
+  expect statuses([ad_9], [a]) fails InvalidDirective {
+    name: "AD-9",
+    position: 0,
+    empty_option: none,
+  }
+
   expect asked().is_empty()
 }
 

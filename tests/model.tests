@@ -233,13 +233,19 @@ fn named(drawn: [DrawnDirective]) -> List<Directive> {
   })
 }
 
-fn DrawnDirective.is_refused(self) -> Bool { @options.has([]) }
+fn DrawnDirective.is_refused(self) -> Bool {
+  @options.has([]) or (@options.is_empty() and @unsafe.is_empty())
+}
 
 // Many drawn directives would be refused, so this mends them for the tests of what's accepted.
 fn accepted(drawn: [DrawnDirective]) -> List<DrawnDirective> {
-  drawn.map(each => DrawnDirective {
-    ..each,
-    options: each.options.filter(option => not option.is_empty()),
+  drawn.map(each => {
+    mended = DrawnDirective {
+      ..each,
+      options: each.options.filter(option => not option.is_empty()),
+    }
+
+    if mended.is_refused() { DrawnDirective { ..mended, unsafe: [:e] } } else { mended }
   })
 }
 
