@@ -175,7 +175,7 @@ test "several directives" {
         met: PUMP-2
       AD-4: NOT MET
         applies: HOUSING
-        missing: PUMP-2
+        missing: a replacement for PUMP-2
         unsafe: PUMP-2 (1 installed)
     c: compliant
       AD-1: met
@@ -300,4 +300,41 @@ test "an unsafe part is enough to ask for" {
   fleet = [Assembly { name: "a", installed: ["PUMP-2"] }]
   expect outcome([Directive { ..ad_9, unsafe: ["PUMP-1"] }], fleet)
     == "a: compliant\n  AD-9: met\n    applies: PUMP-1 -> PUMP-2"
+}
+
+test "only a replacement will do for a number that the same directive calls unsafe" {
+  ad_2 = Directive { name: "AD-2", unsafe: ["PUMP-1"], options: [["PUMP-1", "HINGE"]] }
+  directives = [ad_2, Directive { name: "AD-3", options: [["PUMP-1"]] }]
+  fleet = [
+    Assembly { name: "a", installed: ["PUMP-1"] },
+    Assembly { name: "b", installed: ["HINGE"] },
+    Assembly { name: "c", installed: ["PUMP-3", "HINGE"] },
+  ]
+
+  expect printed(directives, fleet) == """
+    a: NOT COMPLIANT
+      AD-2: NOT MET
+        missing: a replacement for PUMP-1
+        missing: HINGE
+        unsafe: PUMP-1 (1 installed)
+      AD-3: met
+        met: PUMP-1
+    b: NOT COMPLIANT
+      AD-2: NOT MET
+        missing: a replacement for PUMP-1
+        met: HINGE
+      AD-3: NOT MET
+        missing: PUMP-1
+    c: compliant
+      AD-2: met
+        met: PUMP-1 -> PUMP-2 -> PUMP-3
+        met: HINGE
+      AD-3: met
+        met: PUMP-1 -> PUMP-2 -> PUMP-3
+    """
+}
+
+test "an unsafe number needs a replacement even if the catalog has none yet" {
+  expect printed([Directive { name: "AD-2", unsafe: ["UNIT-9"], options: [["UNIT-9"]] }], [door])
+    == "door: NOT COMPLIANT\n  AD-2: NOT MET\n    missing: a replacement for UNIT-9"
 }
