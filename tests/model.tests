@@ -301,6 +301,24 @@ fn unsafe_copies(unsafe: [Part], installed: [Part]) -> List<(Text, List<Size>)> 
   copies
 }
 
+// Each missing part is printed as the one to fit, unless its own directive calls it unsafe.
+fn expect_parts_to_fit(directives: [DrawnDirective], status: Status) {
+  var to_fit = List<Text>()
+  for i, drawn in directives {
+    found = status.directives[i].assessment else continue
+    for finding in found.findings {
+      if finding is :missing(part) {
+        is_unsafe = drawn.unsafe.has(part_named(part))
+        to_fit.push(if is_unsafe { "a replacement for {part}" } else { part })
+      }
+    }
+  }
+
+  text = "{status}"
+  expect text.lines().filter_map(line => line.strip_prefix("    missing: ")).map(part => copy part)
+    == to_fit
+}
+
 fn World.expect_status(
   self,
   directives: [DrawnDirective],
@@ -339,6 +357,7 @@ fn World.expect_status(
   expect status.directives.map(directive => directive.verdict()) == verdicts
   expect status.forbidden_pairs.map(pair => (pair.first, pair.second)).sorted() == clashes
   expect status.is_compliant() == (clashes.is_empty() and not verdicts.has(:not_met))
+  expect_parts_to_fit(directives, status)
 }
 
 fn World.expect_statuses(self, directives: [DrawnDirective], fleet: [DrawnAssembly]) {
