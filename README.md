@@ -119,7 +119,7 @@ door: compliant
 A list that you leave out is empty.
 
 - **`applies_to`.** A directive applies to an assembly that holds one of these parts, or a part that a chain of replacements leads to from one. That part may still meet a requirement. With an empty list, it applies to every assembly.
-- **`unsafe`.** Just these exact numbers must come off. An unsafe part meets none of this directive's requirements, but a chain may pass through its number. Holding one doesn't by itself make the directive apply.
+- **`unsafe`.** Just these exact numbers must come off. An unsafe part meets none of this directive's requirements, but a chain may pass through its number. Holding one doesn't by itself make the directive apply. An option may name one, so that any later part will do. If that's missing, the line reads `missing: a replacement for PUMP-1`, even if the catalog has none yet.
 - **`options`.** Each is a list of required parts, judged as `check` does. They can't be combined. The status shows the one with the fewest missing parts, the earliest in a tie. With no options, the unsafe parts just have to come off.
 - **A directive that applies is met** if the option shown has nothing missing, and none of its unsafe parts is installed. Each is judged alone, so one installed part may serve several.
 - **The lookup** is as for `check`. It's asked about every part that's installed or that a directive names, so a strict one catches a mistyped number. An unsafe part's replacements aren't followed just because it's unsafe.
@@ -137,6 +137,7 @@ A list that you leave out is empty.
 | `applies` | A shortest chain that makes the directive apply, with its `position` in `installed`. It's none if the directive applies to every assembly |
 | `option`, `option_count` | Which option is shown, or none if there are none, and how many there are. `option` counts from 0, as positions do, and is printed from 1 |
 | `findings` | As in a `Report`, for that option |
+| `needs_replacement` | The missing parts that this directive calls unsafe, in the order of `findings`. Order a replacement for each and not the number itself, as the demo does |
 | `unsafe_parts` | Each unsafe number that's installed, once and in the directive's order, as its `part` and the `positions` of its copies |
 
 | In an `InvalidDirective` | What it is |
@@ -200,6 +201,7 @@ For `check_directives`:
 - A directive that applies is met exactly when no part is missing and none of its unsafe parts is installed. An approval never makes it met.
 - It's approved exactly when a part is missing, none of its unsafe parts is installed, and that same assembly carries an approval with its name and a reference that isn't blank. `approved_by` is then the first such approval's reference, and otherwise none.
 - An assembly is never compliant while it holds a part that a directive which applies to it calls unsafe, whatever approvals it carries.
+- `needs_replacement` has every missing number that the directive calls unsafe, and no other.
 - `unsafe_parts` has each of the directive's unsafe numbers that's installed, once, with the position of every copy, and nothing else.
 
 And for every call of either, even one that fails:
@@ -222,7 +224,7 @@ Checking never changes the catalog. The package uses no file or other port of it
 
 ## What's only tested
 - That a part meets a requirement for its own number first, the order of `missing_parts()` and how often it repeats each number, and the printed text. These are tried on random directives of up to 40 parts (tests/wide.tests).
-- The order of `unsafe_parts`, that an unsafe part's replacements aren't followed, and that a part meets its own number first within an option (tests/model.tests). A status's printed text is tried on examples (tests/directives.tests, tests/approvals.tests).
+- The order of `unsafe_parts` and `needs_replacement`, how often the second repeats a number, that each of its parts is printed as `a replacement for`, that an unsafe part's replacements aren't followed, and that a part meets its own number first within an option (tests/model.tests). A status's printed text is tried on examples (tests/directives.tests, tests/approvals.tests).
 - That an assessment is the very same with and without approvals, down to which of several equally good parts it names (tests/model.tests).
 - That a reported cycle repeats no part but its first, and that your lookup's failure is passed on unchanged.
 - That the claims say what was meant. Reports and statuses are compared with a model that tries every possibility on five part numbers, even when each question gets a new answer (tests/model.tests).

@@ -17,6 +17,8 @@ const directives: List<Directive> = [
     applies_to: ["PUMP-400"],
     options: [["SEAL-11"], ["SEAL-10", "SHIM-5"]],
   },
+  // Any seal that's later than SEAL-10 will do.
+  Directive { name: "AD-3", applies_to: ["SEAL-10"], unsafe: ["SEAL-10"], options: [["SEAL-10"]] },
 ]
 
 // A mistyped number would have no restrictions, so the lookup fails for a part it doesn't know.
@@ -58,7 +60,9 @@ fn print_work(status: Status) {
     }
 
     for finding in found.findings {
-      if finding is :missing(part) { Console.print("{job}: install {part}") }
+      :missing(part) = finding else continue
+      wanted = if found.needs_replacement.has(part) { "a replacement for {part}" } else { part }
+      Console.print("{job}: install {wanted}")
     }
   }
 

@@ -71,6 +71,7 @@ spec fn is_right_assessment(
       and (found.applies is none) == (directive.applies_to.size == 0)
       and found.option_count == directive.options.size
       and is_best_option(replacements, directive, installed, found.option, found.findings)
+      and need_replacement(directive.unsafe, found.findings, found.needs_replacement)
       and are_unsafe_parts(directive.unsafe, installed, found.unsafe_parts)
   } else {
     directive.applies_to.size > 0
@@ -141,6 +142,13 @@ spec fn misses_at_least(
   }
 }
 
+// Says that these are just the missing numbers that are unsafe.
+spec fn need_replacement(unsafe: [Text], findings: [Finding], parts: [Text]) -> Bool {
+  every part: Text {
+    parts.has(part) == (findings.has(:missing(part)) and unsafe.has(part))
+  }
+}
+
 // Says that these are just the unsafe numbers that are installed, each once, with all its copies.
 spec fn are_unsafe_parts(unsafe: [Text], installed: [Text], found: [UnsafePart]) -> Bool {
   (every each in found { unsafe.has(each.part) and has_every_copy(installed, each) })
@@ -201,11 +209,13 @@ fn Judge.assess(self, held: Holdings) -> Assessment? {
   if applies is none and not @directive.applies_to.is_empty() { return none }
 
   (option, findings) = @best_option(held)
+  needs_replacement = missing_and_unsafe(findings, @unsafe)
   Assessment {
     applies,
     option,
     option_count: @options.size,
     findings,
+    needs_replacement,
     unsafe_parts: unsafe_parts(@unsafe, held.installed),
   }
 }
@@ -256,6 +266,16 @@ fn missing_count(findings: [Finding]) -> Int {
   claim result == missing(findings)
 
   findings.count(finding => finding is :missing(_))
+}
+
+fn missing_and_unsafe(findings: [Finding], unsafe: Groups) -> List<Text> {
+  claim need_replacement(unsafe.parts, findings, result)
+
+  findings.filter_map(finding => if finding is :missing(part) and unsafe.has(part) {
+    part
+  } else {
+    none
+  })
 }
 
 fn unsafe_parts(unsafe: Groups, installed: Groups) -> List<UnsafePart> {

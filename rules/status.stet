@@ -27,6 +27,9 @@ pub data Assessment {
   option_count: Size,
   // One for each of that option's parts, in order.
   findings: List<Finding>,
+  // The missing parts that this directive calls unsafe, in the same order. Only a replacement will
+  // do for each, and not the number itself.
+  needs_replacement: List<Text> = [],
   // Each unsafe number that's installed, once, in the directive's order.
   unsafe_parts: List<UnsafePart>,
 }
@@ -99,7 +102,15 @@ fn add_reasons(edit text: Text, found: Assessment) {
     text.add("\n    option {option + 1} of {found.option_count}")
   }
 
-  for finding in found.findings { text.add("\n    {finding_line(finding)}") }
+  needs_replacement = Set.of(found.needs_replacement)
+  for finding in found.findings {
+    if finding is :missing(part) and needs_replacement.has(part) {
+      text.add("\n    missing: a replacement for {part}")
+    } else {
+      text.add("\n    {finding_line(finding)}")
+    }
+  }
+
   for unsafe in found.unsafe_parts {
     text.add("\n    unsafe: {unsafe.part} ({unsafe.positions.size} installed)")
   }

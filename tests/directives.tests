@@ -332,6 +332,10 @@ test "only a replacement will do for a number that the same directive calls unsa
       AD-3: met
         met: PUMP-1 -> PUMP-2 -> PUMP-3
     """
+
+  a = statuses(directives, fleet)[0].directives[0].assessment else panic("AD-2 applies to a")
+  expect a.findings == [:missing("PUMP-1"), :missing("HINGE")]
+  expect a.needs_replacement == ["PUMP-1"]
 }
 
 test "an unsafe number needs a replacement even if the catalog has none yet" {

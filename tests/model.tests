@@ -306,12 +306,16 @@ fn expect_parts_to_fit(directives: [DrawnDirective], status: Status) {
   var to_fit = List<Text>()
   for i, drawn in directives {
     found = status.directives[i].assessment else continue
+    var unsafe = List<Text>()
     for finding in found.findings {
       if finding is :missing(part) {
         is_unsafe = drawn.unsafe.has(part_named(part))
+        if is_unsafe { unsafe.push(part) }
         to_fit.push(if is_unsafe { "a replacement for {part}" } else { part })
       }
     }
+
+    expect found.needs_replacement == unsafe
   }
 
   text = "{status}"
