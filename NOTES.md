@@ -21,6 +21,7 @@ These hold for `check` and for `check_directives`. For the second, the required 
 13. An assembly with no approvals is judged by its parts alone.
 14. No directive is approved by a blank reference, or met by an empty option or by asking for nothing.
 15. A status never prints a directive's own unsafe number as the part to fit.
+16. No name, reference or part number adds a line to the printed text.
 
 ## Other rules
 The owner has settled these seven:

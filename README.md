@@ -177,6 +177,11 @@ repaired: compliant
 
 The list is searched for each directive that applies. With 500 approvals on each of 2,000 assemblies, that adds little to the time above, but 100,000 on one assembly against 30,000 directives take about six seconds.
 
+## The printed text
+No name, reference or part number adds a line to a printed `Report`, `Status`, `Cycle` or `InvalidDirective`. A line feed is shown as `\n`, a carriage return as `\r` and a tab as `\t`. Any other character from U+0000 to U+001F or U+007F to U+009F, and U+2028 and U+2029, is shown in hex, like `\u{1B}`. All else is printed as it is, even a backslash.
+
+The data keeps the exact text. So if you print its fields yourself, as the demo's work order does, escape any that come from outside. That goes for a part of a status too, such as a `Finding`, which Stet prints in its own notation.
+
 ## What's proved
 "The catalog" here means the answers that your lookup gave during the call. It's never asked about a part twice, so there's just one answer for each.
 
@@ -225,6 +230,7 @@ Checking never changes the catalog. The package uses no file or other port of it
 ## What's only tested
 - That a part meets a requirement for its own number first, the order of `missing_parts()` and how often it repeats each number, and the printed text. These are tried on random directives of up to 40 parts (tests/wide.tests).
 - The order of `unsafe_parts` and `needs_replacement`, how often the second repeats a number, that each of its parts is printed as `a replacement for`, that an unsafe part's replacements aren't followed, and that a part meets its own number first within an option (tests/model.tests). A status's printed text is tried on examples (tests/directives.tests, tests/approvals.tests).
+- That no name, reference or part number adds a line, and how each character is shown. Every kind of line is tried with random text in each field, and with each character up to U+2100 (tests/printing.tests).
 - That an assessment is the very same with and without approvals, down to which of several equally good parts it names (tests/model.tests).
 - That a reported cycle repeats no part but its first, and that your lookup's failure is passed on unchanged.
 - That the claims say what was meant. Reports and statuses are compared with a model that tries every possibility on five part numbers, even when each question gets a new answer (tests/model.tests).

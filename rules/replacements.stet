@@ -1,12 +1,13 @@
 // Reads the replacements that a directive's parts lead to, and reports a cycle among them.
 
 import ./catalog { Entry, ask, was_answer }
+import ./lines { one_line }
 
 // Each part is replaced by the next, and the last is the first one again.
 pub data Cycle { parts: List<Text> }
 
 Cycle is Shown {
-  fn text(self) -> Text { "the catalog has a cycle: {@parts.join(" -> ")}" }
+  fn text(self) -> Text { one_line("the catalog has a cycle: {@parts.join(" -> ")}") }
 }
 
 // The entries of some parts, and of all the parts that replace them.

@@ -1,5 +1,6 @@
 // What the package says about one assembly.
 
+import ./lines { add_line, one_line }
 import ./mixing { ForbiddenPair }
 
 // How an installed part meets a requirement, or makes a directive apply.
@@ -39,9 +40,9 @@ pub fn Report.missing_parts(self) -> List<Text> {
 // The verdict, and then an indented line for each required part and each forbidden pair.
 Report is Shown {
   fn text(self) -> Text {
-    var text = verdict_line(@assembly, @is_compliant())
-    for finding in @findings { text.add("\n  {finding_line(finding)}") }
-    for pair in @forbidden_pairs { text.add("\n  {pair_line(pair)}") }
+    var text = one_line(verdict_line(@assembly, @is_compliant()))
+    for finding in @findings { add_line(edit text, "  {finding_line(finding)}") }
+    for pair in @forbidden_pairs { add_line(edit text, "  {pair_line(pair)}") }
     text
   }
 }

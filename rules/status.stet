@@ -1,5 +1,6 @@
 // What the package says about one assembly and a list of directives.
 
+import ./lines { add_line, one_line }
 import ./mixing { ForbiddenPair }
 import ./report { Chain, Finding, chain_text, finding_line, pair_line, verdict_line }
 
@@ -78,13 +79,13 @@ pub fn Status.is_compliant(self) -> Bool {
 // The verdict, then each directive with its reasons, and last each forbidden pair.
 Status is Shown {
   fn text(self) -> Text {
-    var text = verdict_line(@assembly, @is_compliant())
+    var text = one_line(verdict_line(@assembly, @is_compliant()))
     for directive in @directives {
-      text.add("\n  {directive.name}: {verdict_text(directive)}")
+      add_line(edit text, "  {directive.name}: {verdict_text(directive)}")
       if directive.assessment is some(found) { add_reasons(edit text, found) }
     }
 
-    for pair in @forbidden_pairs { text.add("\n  {pair_line(pair)}") }
+    for pair in @forbidden_pairs { add_line(edit text, "  {pair_line(pair)}") }
     text
   }
 }
@@ -97,21 +98,21 @@ fn verdict_text(directive: DirectiveStatus) -> Text {
 }
 
 fn add_reasons(edit text: Text, found: Assessment) {
-  if found.applies is some(chain) { text.add("\n    applies: {chain_text(chain)}") }
+  if found.applies is some(chain) { add_line(edit text, "    applies: {chain_text(chain)}") }
   if found.option is some(option) and found.option_count > 1 {
-    text.add("\n    option {option + 1} of {found.option_count}")
+    add_line(edit text, "    option {option + 1} of {found.option_count}")
   }
 
   needs_replacement = Set.of(found.needs_replacement)
   for finding in found.findings {
     if finding is :missing(part) and needs_replacement.has(part) {
-      text.add("\n    missing: a replacement for {part}")
+      add_line(edit text, "    missing: a replacement for {part}")
     } else {
-      text.add("\n    {finding_line(finding)}")
+      add_line(edit text, "    {finding_line(finding)}")
     }
   }
 
   for unsafe in found.unsafe_parts {
-    text.add("\n    unsafe: {unsafe.part} ({unsafe.positions.size} installed)")
+    add_line(edit text, "    unsafe: {unsafe.part} ({unsafe.positions.size} installed)")
   }
 }
