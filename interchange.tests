@@ -1,12 +1,13 @@
 import ./rules/samples { Sample }
+import ./tests/helpers { Catalog, UnknownPart, asked, lookup, pump_catalog }
 
-fn pump_catalog() -> Sample {
-  Sample([("PUMP-1", "PUMP-2"), ("PUMP-2", "PUMP-3"), ("SEAL-1", "SEAL-2")], [("PUMP-3", "SEAL-1")])
-}
+with Catalog = pump_catalog()
 
+// This lookup accepts a part that the catalog doesn't know.
 fn check_one(required: [Text], installed: [Text]) -> Report {
-  sample = pump_catalog()
-  check(required, [Assembly { name: "left", installed }], part => sample.entry(part))[0]
+  entries = pump_catalog().entries
+  assemblies = [Assembly { name: "left", installed }]
+  check(required, assemblies, part => entries.get(part) else Entry {})[0]
 }
 
 test "a compliant assembly shows the chains that it relies on" {
@@ -41,14 +42,13 @@ test "a restriction is about installed parts, and not those that a chain passes 
 }
 
 test "each assembly is judged by its own parts" {
-  sample = pump_catalog()
   assemblies = [
     Assembly { name: "left", installed: ["PUMP-3"] },
     Assembly { name: "right", installed: ["PUMP-2", "SEAL-1"] },
     Assembly { name: "spare", installed: [] },
   ]
 
-  reports = check(["PUMP-2"], assemblies, part => sample.entry(part))
+  reports = check(["PUMP-2"], assemblies, lookup)
   expect reports.map(report => report.assembly) == ["left", "right", "spare"]
   expect reports.map(report => report.is_compliant()) == [true, true, false]
 }
@@ -63,45 +63,24 @@ expect check_one([], []).is_compliant()
 expect not check_one(["PUMP-1"], [each("pump-1", "PUMP-1 ", "")]).is_compliant()
 expect check(["A"], [], _ => Entry {}).is_empty()
 
-// A catalog that's kept outside the program, and doesn't know every part.
-port Database {
-  entry(part: Str) readonly within 5s -> found(Entry) | unknown
-}
-
-type UnknownPart { part: Text }
-type FakeDatabase { sample: Sample }
-
-FakeDatabase is Database {
-  fn entry(self, part: Str) -> Database.entry {
-    if part == "TYPO" { :unknown } else { :found(@sample.entry(part)) }
-  }
-}
-
-fn from_database(part: Str) -> Entry {
-  :found(entry) = Database.entry(part) else fail UnknownPart { part }
-  entry
-}
-
-test "the lookup's failure is passed on" with Database = FakeDatabase { sample: pump_catalog() } {
+test "the lookup's failure is passed on" {
   assemblies = [Assembly { name: "left", installed: ["PUMP-3", "TYPO"] }]
-  expect check(["PUMP-1"], assemblies, from_database) fails UnknownPart { part: "TYPO" }
-  expect check(["TYPO"], [], from_database) fails UnknownPart { part: "TYPO" }
+  expect check(["PUMP-1"], assemblies, lookup) fails UnknownPart { part: "TYPO" }
+  expect check(["TYPO"], [], lookup) fails UnknownPart { part: "TYPO" }
 }
 
-test "a fleet takes no more questions than one assembly"
-    with Database = FakeDatabase { sample: pump_catalog() } {
+test "a fleet takes no more questions than one assembly" {
   fleet = List.filled(each(1, 50), Assembly { name: "left", installed: ["PUMP-3", "BOLT", "BOLT"] })
-  _ = check(["PUMP-1", "PUMP-2", "PUMP-1"], fleet, from_database)
-  asked = Database.entry.calls.map(call => call.args.part)
-  expect asked == ["PUMP-1", "PUMP-2", "PUMP-3", "BOLT"]
+  _ = check(["PUMP-1", "PUMP-2", "PUMP-1"], fleet, lookup)
+  expect asked() == ["PUMP-1", "PUMP-2", "PUMP-3", "BOLT"]
 }
 
 // If A were asked about twice, a verdict could rest on the first answer's replacements and the
 // second one's restrictions, and pass an assembly that neither version of the catalog allows.
-test "a catalog that changes during a check isn't read as a mix of a part's two entries"
-    with Database = FakeDatabase { sample: Sample([]) } {
-  Database.entry.answer_next(:found(Entry { replaced_by: ["B"], incompatible_with: ["B"] }))
+test "a catalog that changes during a check isn't read as a mix of a part's two entries" {
+  for part in ["A", "B"] { Catalog.entries[part] = Entry {} }
+  Catalog.entry.answer_next(:found(Entry { replaced_by: ["B"], incompatible_with: ["B"] }))
   assemblies = [Assembly { name: "left", installed: ["A", "B"] }]
-  report = check(["A", "A"], assemblies, from_database)[0]
+  report = check(["A", "A"], assemblies, lookup)[0]
   expect report.forbidden_pairs == [ForbiddenPair { first: "A", second: "B" }]
 }

@@ -1,30 +1,11 @@
 // Checks approvals through the public calls, with a lookup that refuses an unknown part.
 
-import interchange { Approval, Assembly, Directive, Entry, Status, check, check_directives }
+import interchange { Approval, Assembly, Directive, Entry, check_directives }
+import ./helpers { Catalog, ad_3, ad_7, printed_reports, printed_statuses, pump_catalog, statuses }
 
-data UnknownPart { part: Text }
-
-fn entry(part: Str) -> Entry {
-  match part {
-    "PUMP-1" => Entry { replaced_by: ["PUMP-2"] }
-    "PUMP-2" => Entry { replaced_by: ["PUMP-3"] }
-    "VALVE-1" => Entry { replaced_by: ["VALVE-2"] }
-    "PUMP-3" | "VALVE-2" | "UNIT-9" | "HOUSING" | "HINGE" => Entry {}
-    else => fail UnknownPart { part }
-  }
-}
-
-fn printed(statuses: [Status]) -> Text { statuses.map(status => "{status}").join("\n") }
+with Catalog = pump_catalog()
 
 fn approval(directive: Str, reference: Str) -> Approval { Approval { directive, reference } }
-
-const ad_3 = Directive {
-  name: "AD-3",
-  applies_to: ["HOUSING"],
-  options: [["PUMP-2", "VALVE-2"], ["UNIT-9"]],
-}
-
-const ad_7 = Directive { name: "AD-7", options: [["HINGE"]] }
 
 const without_hinge = Assembly {
   name: "a",
@@ -35,8 +16,7 @@ const without_hinge = Assembly {
 test "one assembly of two" {
   b = Assembly { name: "b", installed: ["HOUSING", "PUMP-3", "VALVE-1"] }
   a = Assembly { ..b, name: "a", approvals: [approval("AD-3", "AMOC-17")] }
-  statuses = check_directives([ad_3], [a, b], entry)
-  expect printed(statuses) == """
+  expect printed_statuses([ad_3], [a, b]) == """
     a: compliant
       AD-3: approved by AMOC-17
         applies: HOUSING
@@ -51,7 +31,7 @@ test "one assembly of two" {
         missing: VALVE-2
     """
 
-  approved = statuses[0].directives[0]
+  approved = statuses([ad_3], [a, b])[0].directives[0]
   expect approved.verdict() == :approved and approved.approved_by == "AMOC-17"
   expect approved.assessment is some(found) and found.findings.has(:missing("VALVE-2"))
 }
@@ -63,8 +43,7 @@ test "an approval that isn't needed" {
     Assembly { name: "door", installed: ["HINGE"], approvals },
   ]
 
-  statuses = check_directives([ad_3], fleet, entry)
-  expect printed(statuses) == """
+  expect printed_statuses([ad_3], fleet) == """
     a: compliant
       AD-3: met
         applies: HOUSING
@@ -74,12 +53,13 @@ test "an approval that isn't needed" {
       AD-3: not applicable
     """
 
-  expect statuses[0].directives[0].verdict() == :met
-  expect statuses.all(status => status.directives[0].approved_by is none)
+  found = statuses([ad_3], fleet)
+  expect found[0].directives[0].verdict() == :met
+  expect found.all(status => status.directives[0].approved_by is none)
 }
 
 test "another directive is still open" {
-  expect printed(check_directives([ad_3, ad_7], [without_hinge], entry)) == """
+  expect printed_statuses([ad_3, ad_7], [without_hinge]) == """
     a: NOT COMPLIANT
       AD-3: NOT MET
         applies: HOUSING
@@ -101,7 +81,7 @@ test "names are compared exactly, and the first approval for a directive is show
     },
   ]
 
-  expect printed(check_directives([ad_7], fleet, entry)) == """
+  expect printed_statuses([ad_7], fleet) == """
     a: NOT COMPLIANT
       AD-7: NOT MET
         missing: HINGE
@@ -119,7 +99,7 @@ test "directives that share a name" {
   ]
 
   fleet = [Assembly { ..without_hinge, installed: ["VALVE-2"] }]
-  expect printed(check_directives(directives, fleet, entry)) == """
+  expect printed_statuses(directives, fleet) == """
     a: compliant
       AD-7: approved by AMOC-20
         missing: HINGE
@@ -131,7 +111,7 @@ test "directives that share a name" {
 }
 
 test "the other call ignores approvals" {
-  expect "{check(["HINGE"], [without_hinge], entry)[0]}" == "a: NOT COMPLIANT\n  missing: HINGE"
+  expect printed_reports(["HINGE"], [without_hinge]) == "a: NOT COMPLIANT\n  missing: HINGE"
 }
 
 test "an approval counts only once the directive's unsafe parts have come off" {
@@ -141,7 +121,7 @@ test "an approval counts only once the directive's unsafe parts have come off" {
     Assembly { ..without_hinge, name: "c", installed: [] },
   ]
 
-  expect printed(check_directives([Directive { ..ad_7, unsafe: ["PUMP-1"] }], fleet, entry)) == """
+  expect printed_statuses([Directive { ..ad_7, unsafe: ["PUMP-1"] }], fleet) == """
     a: NOT COMPLIANT
       AD-7: NOT MET
         met: HINGE
@@ -158,8 +138,8 @@ test "an approval counts only once the directive's unsafe parts have come off" {
 
 test "an approval doesn't excuse a forbidden pair" {
   fleet = [Assembly { ..without_hinge, installed: ["A", "B"] }]
-  statuses = check_directives([ad_7], fleet, _ => Entry { incompatible_with: ["B"] })
-  expect printed(statuses) == """
+  status = check_directives([ad_7], fleet, _ => Entry { incompatible_with: ["B"] })[0]
+  expect "{status}" == """
     a: NOT COMPLIANT
       AD-7: approved by AMOC-20
         missing: HINGE
@@ -179,8 +159,7 @@ test "a blank reference is ignored, and doesn't hide a real one" {
     with_references("c", [" ", "AMOC-17"]),
   ]
 
-  statuses = check_directives([ad_7], fleet, entry)
-  expect printed(statuses) == """
+  expect printed_statuses([ad_7], fleet) == """
     a: NOT COMPLIANT
       AD-7: NOT MET
         missing: HINGE
@@ -192,16 +171,16 @@ test "a blank reference is ignored, and doesn't hide a real one" {
         missing: HINGE
     """
 
-  expect statuses[..2].all(status => status.directives[0].approved_by is none)
+  expect statuses([ad_7], fleet)[..2].all(status => status.directives[0].approved_by is none)
 }
 
 test "no-break and zero-width spaces are blank too" {
   blank = each("\u{202F}", "\u{2007}", "\u{200B}", "\u{2060}", "\u{FEFF}", "\r\n\u{3000}\u{200B}")
-  expect not check_directives([ad_7], [with_references("a", [blank])], entry)[0].is_compliant()
+  expect not statuses([ad_7], [with_references("a", [blank])])[0].is_compliant()
 }
 
 test "any other reference is kept as it's given" {
   reference = each(" AMOC-17\u{A0}", "\u{200B}7", "-", "\u{1F}")
-  status = check_directives([ad_7], [with_references("a", [reference])], entry)[0]
+  status = statuses([ad_7], [with_references("a", [reference])])[0]
   expect status.is_compliant() and status.directives[0].approved_by == reference
 }

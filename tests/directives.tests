@@ -1,43 +1,11 @@
 // Checks whole directives through the public call, with a lookup that refuses an unknown part.
 
-import interchange {
-  Assembly, Cycle, Directive, Entry, InvalidDirective, Status, UnsafePart, check_directives,
+import interchange { Assembly, Cycle, Directive, InvalidDirective, UnsafePart }
+import ./helpers {
+  Catalog, UnknownPart, ad_3, ad_7, asked, printed_statuses, pump_catalog, statuses,
 }
 
-port Catalog {
-  entry(part: Str) readonly -> Entry?
-}
-
-type Pumps {}
-
-Pumps is Catalog {
-  fn entry(self, part: Str) -> Entry? {
-    match part {
-      "PUMP-1" => Entry { replaced_by: ["PUMP-2"] }
-      "PUMP-2" => Entry { replaced_by: ["PUMP-3"] }
-      "PUMP-3" => Entry { incompatible_with: ["SEAL-1"] }
-      "VALVE-1" => Entry { replaced_by: ["VALVE-2"] }
-      "VALVE-2" | "UNIT-9" | "HOUSING" | "SEAL-1" | "HINGE" => Entry {}
-      "X" => Entry { replaced_by: ["Y"] }
-      "Y" => Entry { replaced_by: ["X"] }
-      else => none
-    }
-  }
-}
-
-with Catalog = Pumps {}
-
-data UnknownPart { part: Text }
-
-fn statuses(directives: [Directive], fleet: [Assembly]) -> List<Status> {
-  check_directives(directives, fleet, part => Catalog.entry(part) else fail UnknownPart { part })
-}
-
-fn printed(directives: [Directive], fleet: [Assembly]) -> Text {
-  statuses(directives, fleet).map(status => "{status}").join("\n")
-}
-
-fn asked() -> List<Text> { Catalog.entry.calls.map(call => call.args.part).sorted() }
+with Catalog = pump_catalog()
 
 const ad_1 = Directive {
   name: "AD-1",
@@ -56,7 +24,7 @@ test "who is covered, and what must come off" {
     Assembly { name: "door", installed: ["HINGE"] },
   ]
 
-  expect printed([ad_1], fleet) == """
+  expect printed_statuses([ad_1], fleet) == """
     old: NOT COMPLIANT
       AD-1: NOT MET
         applies: PUMP-1
@@ -89,7 +57,7 @@ test "an unsafe part in the middle of a line" {
     Assembly { name: "d", installed: ["PUMP-2", "PUMP-3"] },
   ]
 
-  expect printed([ad_2], fleet) == """
+  expect printed_statuses([ad_2], fleet) == """
     a: compliant
       AD-2: met
         met: PUMP-1
@@ -108,12 +76,6 @@ test "an unsafe part in the middle of a line" {
 }
 
 test "options" {
-  ad_3 = Directive {
-    name: "AD-3",
-    applies_to: ["HOUSING"],
-    options: [["PUMP-2", "VALVE-2"], ["UNIT-9"]],
-  }
-
   fleet = [
     Assembly { name: "a", installed: ["HOUSING", "UNIT-9"] },
     Assembly { name: "b", installed: ["HOUSING", "PUMP-3", "VALVE-2", "UNIT-9"] },
@@ -121,7 +83,7 @@ test "options" {
     Assembly { name: "d", installed: ["HOUSING"] },
   ]
 
-  expect printed([ad_3], fleet) == """
+  expect printed_statuses([ad_3], fleet) == """
     a: compliant
       AD-3: met
         applies: HOUSING
@@ -161,7 +123,7 @@ test "several directives" {
     Assembly { name: "c", installed: ["PUMP-2"] },
   ]
 
-  expect printed([ad_1, ad_4], fleet) == """
+  expect printed_statuses([ad_1, ad_4], fleet) == """
     a: compliant
       AD-1: met
         applies: PUMP-1 -> PUMP-2 -> PUMP-3
@@ -184,7 +146,7 @@ test "several directives" {
       AD-4: not applicable
     """
 
-  expect asked() == ["HOUSING", "PUMP-1", "PUMP-2", "PUMP-3"]
+  expect asked().sorted() == ["HOUSING", "PUMP-1", "PUMP-2", "PUMP-3"]
 }
 
 test "no options, and a forbidden pair" {
@@ -200,7 +162,7 @@ test "no options, and a forbidden pair" {
     Assembly { name: "c", installed: ["SEAL-1", "PUMP-3"] },
   ]
 
-  expect printed([ad_5], fleet) == """
+  expect printed_statuses([ad_5], fleet) == """
     a: compliant
       AD-5: met
         applies: HOUSING
@@ -214,7 +176,8 @@ test "no options, and a forbidden pair" {
       forbidden pair: PUMP-3 with SEAL-1
     """
 
-  expect printed([], fleet[2..]) == "c: NOT COMPLIANT\n  forbidden pair: PUMP-3 with SEAL-1"
+  expect printed_statuses([], fleet[2..])
+    == "c: NOT COMPLIANT\n  forbidden pair: PUMP-3 with SEAL-1"
 }
 
 test "a mistyped number fails the call, in whichever list it is" {
@@ -238,21 +201,14 @@ test "a cycle fails the call, even if its directive applies to nothing" {
 }
 
 test "an unsafe part's replacements aren't followed" {
-  expect printed([Directive { name: "AD-7", unsafe: ["X"] }], [door])
+  expect printed_statuses([Directive { name: "AD-7", unsafe: ["X"] }], [door])
     == "door: compliant\n  AD-7: met"
-  expect asked() == ["HINGE", "X"]
+  expect asked().sorted() == ["HINGE", "X"]
 }
-
-// What the call prints, whether it returns or fails.
-fn outcome(directives: [Directive], fleet: [Assembly]) -> Text {
-  printed(directives, fleet) catch failure { "{failure}" }
-}
-
-const ad_7 = Directive { name: "AD-7", options: [["HINGE"]] }
 
 test "an empty option doesn't meet a directive" {
   fleet = [Assembly { name: "a", installed: ["PUMP-1"] }]
-  expect outcome([Directive { name: "AD-8", options: [["PUMP-2"], []] }], fleet)
+  expect printed_statuses([Directive { name: "AD-8", options: [["PUMP-2"], []] }], fleet)
     == "directive 1, AD-8: option 2 is empty"
 }
 
@@ -265,7 +221,7 @@ test "the earliest empty option is refused, before the lookup is asked anything"
   }
 
   directives = [ad_7, ad_8, Directive { name: "AD-9" }]
-  expect outcome(directives, each([door], [])) == "directive 2, AD-8: option 2 is empty"
+  expect printed_statuses(directives, each([door], [])) == "directive 2, AD-8: option 2 is empty"
   expect statuses(directives, [door]) fails InvalidDirective {
     name: "AD-8",
     position: 1,
@@ -279,7 +235,8 @@ const ad_9 = Directive { name: "AD-9", applies_to: ["PUMP-1"] }
 
 test "a directive that asks for nothing is refused, even with no assemblies" {
   a = Assembly { name: "a", installed: ["PUMP-1"] }
-  expect outcome([ad_9], each([a], [])) == "directive 1, AD-9: no options and no unsafe parts"
+  expect printed_statuses([ad_9], each([a], []))
+    == "directive 1, AD-9: no options and no unsafe parts"
   expect statuses([ad_9], [a]) fails InvalidDirective {
     name: "AD-9",
     position: 0,
@@ -290,15 +247,15 @@ test "a directive that asks for nothing is refused, even with no assemblies" {
 }
 
 test "the earliest refused directive is named, whichever its fault" {
-  expect outcome([ad_7, ad_9, Directive { name: "AD-8", options: [[]] }], [door])
+  expect printed_statuses([ad_7, ad_9, Directive { name: "AD-8", options: [[]] }], [door])
     == "directive 2, AD-9: no options and no unsafe parts"
-  expect outcome([Directive { name: "AD-8", options: [[]] }, ad_9], [door])
+  expect printed_statuses([Directive { name: "AD-8", options: [[]] }, ad_9], [door])
     == "directive 1, AD-8: option 1 is empty"
 }
 
 test "an unsafe part is enough to ask for" {
   fleet = [Assembly { name: "a", installed: ["PUMP-2"] }]
-  expect outcome([Directive { ..ad_9, unsafe: ["PUMP-1"] }], fleet)
+  expect printed_statuses([Directive { ..ad_9, unsafe: ["PUMP-1"] }], fleet)
     == "a: compliant\n  AD-9: met\n    applies: PUMP-1 -> PUMP-2"
 }
 
@@ -311,7 +268,7 @@ test "only a replacement will do for a number that the same directive calls unsa
     Assembly { name: "c", installed: ["PUMP-3", "HINGE"] },
   ]
 
-  expect printed(directives, fleet) == """
+  expect printed_statuses(directives, fleet) == """
     a: NOT COMPLIANT
       AD-2: NOT MET
         missing: a replacement for PUMP-1
@@ -339,6 +296,8 @@ test "only a replacement will do for a number that the same directive calls unsa
 }
 
 test "an unsafe number needs a replacement even if the catalog has none yet" {
-  expect printed([Directive { name: "AD-2", unsafe: ["UNIT-9"], options: [["UNIT-9"]] }], [door])
-    == "door: NOT COMPLIANT\n  AD-2: NOT MET\n    missing: a replacement for UNIT-9"
+  expect printed_statuses(
+    [Directive { name: "AD-2", unsafe: ["UNIT-9"], options: [["UNIT-9"]] }],
+    [door],
+  ) == "door: NOT COMPLIANT\n  AD-2: NOT MET\n    missing: a replacement for UNIT-9"
 }

@@ -1,31 +1,16 @@
 // Checks that no name, reference or part number adds a line to the text that's printed.
 
 import interchange { Approval, Assembly, Cycle, Directive, Entry, check, check_directives }
-
-data UnknownPart { part: Text }
-
-fn entry(part: Str) -> Entry {
-  match part {
-    "HOUSING" | "HINGE" => Entry {}
-    "X\rY" => Entry { replaced_by: [part] }
-    else => fail UnknownPart { part }
-  }
+import ./helpers {
+  Catalog, ad_7, lookup, printed_reports, printed_statuses, pump_catalog, statuses,
 }
 
-fn checked(required: [Text], fleet: [Assembly]) -> Text {
-  reports = check(required, fleet, entry) catch failure { return "{failure}" }
-  reports.map(report => "{report}").join("\n")
-}
-
-fn judged(directives: [Directive], fleet: [Assembly]) -> Text {
-  statuses = check_directives(directives, fleet, entry) catch failure { return "{failure}" }
-  statuses.map(status => "{status}").join("\n")
-}
+with Catalog = pump_catalog()
 
 test "a line feed in a reference is kept in the data, and escaped in the text" {
   approvals = [Approval { directive: "AD-7", reference: "R\nb: compliant" }]
   fleet = [Assembly { name: "a", installed: ["HOUSING"], approvals }]
-  status = check_directives([Directive { name: "AD-7", options: [["HINGE"]] }], fleet, entry)[0]
+  status = statuses([ad_7], fleet)[0]
   expect status.directives[0].approved_by == "R\nb: compliant"
   expect "{status}" == """
     a: compliant
@@ -40,19 +25,20 @@ test "an assembly's name can't print a false verdict" {
     Assembly { name: "Flügel\\2\t\u{1B}\u{2028}", installed: ["HOUSING"] },
   ]
 
-  expect checked(["HINGE"], fleet).lines() == [
+  expect printed_reports(["HINGE"], fleet).lines() == [
     `b: compliant\nc: NOT COMPLIANT`,
     `  missing: HINGE`,
     `Flügel\2\t\u{1B}\u{2028}: NOT COMPLIANT`,
     `  missing: HINGE`,
   ]
 
-  expect check([], fleet, entry).map(report => report.is_compliant()) == [true, true]
+  expect check([], fleet, lookup).map(report => report.is_compliant()) == [true, true]
 }
 
 test "a failure prints one line" {
-  expect checked(["X\rY"], []) == `the catalog has a cycle: X\rY -> X\rY`
-  expect judged([Directive { name: "AD\n9" }], [])
+  Catalog.entries["X\rY"] = Entry { replaced_by: ["X\rY"] }
+  expect printed_reports(["X\rY"], []) == `the catalog has a cycle: X\rY -> X\rY`
+  expect printed_statuses([Directive { name: "AD\n9" }], [])
     == `directive 1, AD\n9: no options and no unsafe parts`
 }
 
@@ -78,7 +64,8 @@ fn all_printed(mark: Str) -> List<Text> {
   report = check([older, absent], fleet, part => catalog[part])[0]
   status = check_directives(directives, fleet, part => catalog[part])[0]
   cycle = Cycle { parts: [older, newer, older] }
-  refusals = judged([Directive { name }], []) + judged([Directive { name, options: [[]] }], [])
+  refusals = printed_statuses([Directive { name }], [])
+    + printed_statuses([Directive { name, options: [[]] }], [])
   ["{report}", "{status}", "{cycle}", refusals]
 }
 
