@@ -136,6 +136,27 @@ test "an approval counts only once the directive's unsafe parts have come off" {
     """
 }
 
+test "an approved directive still shows each replacement that it lacks" {
+  ad_2 = Directive {
+    name: "AD-2",
+    unsafe: ["PUMP-1"],
+    options: [["PUMP-1", "HINGE", "PUMP-1", "PUMP-1"]],
+  }
+
+  fleet = [Assembly { name: "a", installed: ["PUMP-2"], approvals: [approval("AD-2", "AMOC-17")] }]
+  expect printed_statuses([ad_2], fleet) == """
+    a: compliant
+      AD-2: approved by AMOC-17
+        met: PUMP-1 -> PUMP-2
+        missing: HINGE
+        missing: a replacement for PUMP-1
+        missing: a replacement for PUMP-1
+    """
+
+  found = statuses([ad_2], fleet)[0].directives[0].assessment else panic("AD-2 applies to a")
+  expect found.needs_replacement == ["PUMP-1", "PUMP-1"]
+}
+
 test "an approval doesn't excuse a forbidden pair" {
   fleet = [Assembly { ..without_hinge, installed: ["A", "B"] }]
   status = check_directives([ad_7], fleet, _ => Entry { incompatible_with: ["B"] })[0]

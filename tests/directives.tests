@@ -1,8 +1,9 @@
 // Checks whole directives through the public call, with a lookup that refuses an unknown part.
 
-import interchange { Assembly, Cycle, Directive, InvalidDirective, UnsafePart }
+import interchange { Assembly, Cycle, Directive, Entry, InvalidDirective, UnsafePart }
 import ./helpers {
-  Catalog, UnknownPart, ad_3, ad_7, asked, printed_statuses, pump_catalog, statuses,
+  Catalog, UnknownPart, ad_3, ad_7, asked, printed_reports, printed_statuses, pump_catalog,
+  statuses,
 }
 
 with Catalog = pump_catalog()
@@ -180,6 +181,53 @@ test "no options, and a forbidden pair" {
     == "c: NOT COMPLIANT\n  forbidden pair: PUMP-3 with SEAL-1"
 }
 
+test "with the old part off and no new one on, only a directive for the housing still applies" {
+  ad_2 = Directive { ..ad_1, name: "AD-2", applies_to: ["HOUSING"] }
+  expect printed_statuses([ad_1, ad_2], [Assembly { name: "a", installed: ["HOUSING"] }]) == """
+    a: NOT COMPLIANT
+      AD-1: not applicable
+      AD-2: NOT MET
+        applies: HOUSING
+        missing: PUMP-2
+    """
+}
+
+test "one new part meets a requirement, however many old ones are installed" {
+  fleet = [Assembly { name: "a", installed: ["PUMP-1", "PUMP-1", "PUMP-2"] }]
+  expect printed_statuses([Directive { ..ad_1, unsafe: [] }], fleet) == """
+    a: compliant
+      AD-1: met
+        applies: PUMP-1
+        met: PUMP-2
+    """
+}
+
+test "a part is called missing even if fitting it would make a forbidden pair" {
+  Catalog.entries["VALVE-2"] = Entry { incompatible_with: ["HOUSING"] }
+  directive = Directive { name: "AD-3", options: [["VALVE-2"], ["UNIT-9"]] }
+  fleet = [
+    Assembly { name: "a", installed: ["HOUSING"] },
+    Assembly { name: "b", installed: ["HOUSING", "VALVE-2"] },
+    Assembly { name: "c", installed: ["HOUSING", "UNIT-9"] },
+  ]
+
+  expect printed_statuses([directive], fleet) == """
+    a: NOT COMPLIANT
+      AD-3: NOT MET
+        option 1 of 2
+        missing: VALVE-2
+    b: NOT COMPLIANT
+      AD-3: met
+        option 1 of 2
+        met: VALVE-2
+      forbidden pair: HOUSING with VALVE-2
+    c: compliant
+      AD-3: met
+        option 2 of 2
+        met: UNIT-9
+    """
+}
+
 test "a mistyped number fails the call, in whichever list it is" {
   ad_6 = Directive { name: "AD-6", applies_to: ["HOUSING"], unsafe: ["PUMP-1"] }
   mistyped = each(
@@ -198,6 +246,14 @@ test "a cycle fails the call, even if its directive applies to nothing" {
   )
 
   expect statuses([directive], [door]) fails Cycle { parts: ["X", "Y", "X"] }
+}
+
+test "a cycle among installed parts is neither followed nor reported, by either call" {
+  fleet = [Assembly { name: "a", installed: ["HINGE", "X"] }]
+  expect printed_statuses([ad_7], fleet) == "a: compliant\n  AD-7: met\n    met: HINGE"
+  expect asked() == ["HINGE", "X"]
+  expect printed_reports(["HINGE"], fleet) == "a: compliant\n  met: HINGE"
+  expect asked()[2..] == ["HINGE", "X"]
 }
 
 test "an unsafe part's replacements aren't followed" {
@@ -251,6 +307,17 @@ test "the earliest refused directive is named, whichever its fault" {
     == "directive 2, AD-9: no options and no unsafe parts"
   expect printed_statuses([Directive { name: "AD-8", options: [[]] }, ad_9], [door])
     == "directive 1, AD-8: option 1 is empty"
+}
+
+test "a refusal comes before an earlier directive's cycle" {
+  directives = [Directive { name: "AD-5", options: [["X"]] }, Directive { name: "AD-6" }]
+  expect printed_statuses(directives, [door]) == "directive 2, AD-6: no options and no unsafe parts"
+  expect asked().is_empty()
+}
+
+test "a blank part number isn't an empty option, and goes to the lookup" {
+  directive = Directive { name: "AD-4", options: [[""]] }
+  expect statuses([directive], [door]) fails UnknownPart { part: "" }
 }
 
 test "an unsafe part is enough to ask for" {
