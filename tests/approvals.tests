@@ -13,7 +13,7 @@ const without_hinge = Assembly {
   approvals: [approval("AD-7", "AMOC-20")],
 }
 
-test "one assembly of two" {
+test "an approval counts only for the assembly that carries it" {
   b = Assembly { name: "b", installed: ["HOUSING", "PUMP-3", "VALVE-1"] }
   a = Assembly { ..b, name: "a", approvals: [approval("AD-3", "AMOC-17")] }
   expect printed_statuses([ad_3], [a, b]) == """
@@ -36,7 +36,7 @@ test "one assembly of two" {
   expect approved.assessment is some(found) and found.findings.has(:missing("VALVE-2"))
 }
 
-test "an approval that isn't needed" {
+test "an approval isn't shown if its directive is met or doesn't apply" {
   approvals = [approval("AD-3", "AMOC-17")]
   fleet = [
     Assembly { name: "a", installed: ["HOUSING", "UNIT-9"], approvals },
@@ -58,7 +58,7 @@ test "an approval that isn't needed" {
   expect found.all(status => status.directives[0].approved_by is none)
 }
 
-test "another directive is still open" {
+test "an approval for one directive leaves another NOT MET" {
   expect printed_statuses([ad_3, ad_7], [without_hinge]) == """
     a: NOT COMPLIANT
       AD-3: NOT MET
@@ -91,7 +91,7 @@ test "names are compared exactly, and the first approval for a directive is show
     """
 }
 
-test "directives that share a name" {
+test "an approval covers every directive with its name" {
   directives = [
     ad_7,
     Directive { name: "AD-7", options: [["VALVE-1"]] },
@@ -110,7 +110,7 @@ test "directives that share a name" {
     """
 }
 
-test "the other call ignores approvals" {
+test "check ignores approvals" {
   expect printed_reports(["HINGE"], [without_hinge]) == "a: NOT COMPLIANT\n  missing: HINGE"
 }
 

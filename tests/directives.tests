@@ -17,7 +17,7 @@ const ad_1 = Directive {
 
 const door = Assembly { name: "door", installed: ["HINGE"] }
 
-test "who is covered, and what must come off" {
+test "a directive covers a part and its replacements, and every unsafe copy must come off" {
   fleet = [
     Assembly { name: "old", installed: ["PUMP-1"] },
     Assembly { name: "half", installed: ["PUMP-1", "PUMP-2", "PUMP-1"] },
@@ -49,7 +49,7 @@ test "who is covered, and what must come off" {
   expect half.findings is [:met(chain)] and chain.position == 1
 }
 
-test "an unsafe part in the middle of a line" {
+test "an unsafe part meets no requirement, but a chain may pass through its number" {
   ad_2 = Directive { name: "AD-2", unsafe: ["PUMP-2"], options: [["PUMP-1"]] }
   fleet = [
     Assembly { name: "a", installed: ["PUMP-1"] },
@@ -76,7 +76,7 @@ test "an unsafe part in the middle of a line" {
     """
 }
 
-test "options" {
+test "any one option will do, and the earliest with the fewest missing parts is shown" {
   fleet = [
     Assembly { name: "a", installed: ["HOUSING", "UNIT-9"] },
     Assembly { name: "b", installed: ["HOUSING", "PUMP-3", "VALVE-2", "UNIT-9"] },
@@ -110,7 +110,7 @@ test "options" {
     """
 }
 
-test "several directives" {
+test "each directive is judged alone, and they share the lookup's answers" {
   ad_4 = Directive {
     name: "AD-4",
     applies_to: ["HOUSING"],
@@ -150,7 +150,7 @@ test "several directives" {
   expect asked().sorted() == ["HOUSING", "PUMP-1", "PUMP-2", "PUMP-3"]
 }
 
-test "no options, and a forbidden pair" {
+test "with no options the unsafe parts just come off, and a forbidden pair fails regardless" {
   ad_5 = Directive {
     name: "AD-5",
     applies_to: ["HOUSING"],

@@ -118,17 +118,25 @@ fn World.expect_agreement(self, required: [Part], fleet: [List<Part>]) {
 type Parts = List<Part> where it.size <= 5
 type Fleet = List<List<Part>> where it.size <= 3
 
-test "any catalog" (world: World, required: Parts, fleet: Fleet) {
+test "reports and cycles agree with the model, for any catalog" (
+  world: World,
+  required: Parts,
+  fleet: Fleet,
+) {
   world.expect_agreement(required, fleet)
 }
 
 // Most catalogs that are drawn freely have a cycle, so here each replacement goes up the alphabet.
-test "a catalog with no cycle" (world: World, required: Parts, fleet: Fleet) {
+test "reports agree with the model, for a catalog with no cycle" (
+  world: World,
+  required: Parts,
+  fleet: Fleet,
+) {
   replacements = world.replacements.filter(((older, newer)) => Int(older) < Int(newer))
   World { ..world, replacements }.expect_agreement(required, fleet)
 }
 
-test "every set of replacements among three parts, for directives and assemblies of two" {
+test "reports on lists of two agree with the model, for all replacements among three parts" {
   parts = Part.all[..3]
   pairs = parts.flat_map(older => parts.map(newer => (older, newer)))
   lists = pairs.map(((first, second)) => List.filled(1, first) + [second])
@@ -177,7 +185,7 @@ fn live_answers() -> World {
   answers
 }
 
-test "a catalog that keeps changing" (required: Parts, fleet: Fleet) {
+test "reports agree with the answers that a changing catalog gave" (required: Parts, fleet: Fleet) {
   assemblies = fleet.map(parts => Assembly { name: "any", installed: names(parts) })
   reports = check(names(required), assemblies, from_live_catalog)
 
@@ -389,7 +397,7 @@ fn World.expect_statuses(self, directives: [DrawnDirective], fleet: [DrawnAssemb
   }
 }
 
-test "whole directives, with any catalog" (
+test "statuses and cycles agree with the model, for any catalog" (
   world: World,
   directives: Directives,
   fleet: DrawnFleet,
@@ -397,12 +405,16 @@ test "whole directives, with any catalog" (
   world.expect_statuses(accepted(directives), fleet)
 }
 
-test "whole directives, with no cycle" (world: World, directives: Directives, fleet: DrawnFleet) {
+test "statuses agree with the model, for a catalog with no cycle" (
+  world: World,
+  directives: Directives,
+  fleet: DrawnFleet,
+) {
   replacements = world.replacements.filter(((older, newer)) => Int(older) < Int(newer))
   World { ..world, replacements }.expect_statuses(accepted(directives), fleet)
 }
 
-test "whole directives, with a catalog that keeps changing" (
+test "statuses agree with the answers that a changing catalog gave" (
   unmended: Directives,
   fleet: DrawnFleet,
 ) {
@@ -422,7 +434,10 @@ test "whole directives, with a catalog that keeps changing" (
   }
 }
 
-test "whole directives, which may be refused" (directives: Directives, fleet: DrawnFleet) {
+test "the earliest invalid directive is refused, and valid ones never are" (
+  directives: Directives,
+  fleet: DrawnFleet,
+) {
   assemblies = fleet.map(drawn => drawn.built())
   first = directives.find_where(drawn => drawn.is_refused())
   _ = check_directives(

@@ -69,7 +69,7 @@ fn all_printed(mark: Str) -> List<Text> {
   ["{report}", "{status}", "{cycle}", refusals]
 }
 
-// How the ticket says that a text is shown, a character at a time.
+// How README.md says that a text is shown, a character at a time.
 fn shown(text: Str) -> Text {
   digits = "0123456789ABCDEF".char_list()
   text.char_list()

@@ -55,7 +55,9 @@ fn expect_shown_in_full(required: [Text], report: Report) {
   expect "{report}" == "left: {verdict}\n{reasons.join("\n")}"
 }
 
-test "a wide directive" (seed: Int) {
+test "each of dozens of parts meets its own number first, and every finding is printed" (
+  seed: Int,
+) {
   var rng = random.new(seed)
   catalog = draw_catalog(edit rng)
   required = draw_parts(edit rng, 1 + rng.below(40))
