@@ -229,11 +229,11 @@ Checking never changes the catalog. The package uses no file or other port of it
 
 ## What's only tested
 - That a part meets a requirement for its own number first, the order of `missing_parts()` and how often it repeats each number, and the printed text. These are tried on random directives of up to 40 parts (tests/wide.tests).
-- The order of `unsafe_parts` and `needs_replacement`, how often the second repeats a number, that each of its parts is printed as `a replacement for`, that an unsafe part's replacements aren't followed, and that a part meets its own number first within an option (tests/model.tests). A status's printed text is tried on examples (tests/directives.tests, tests/approvals.tests).
+- The order of `unsafe_parts` and `needs_replacement`, how often the second repeats a number, that each of its parts is printed as `a replacement for`, that an unsafe part's replacements aren't followed, and that a part meets its own number first within an option (tests/model/). A status's printed text is tried on examples (tests/directives.tests, tests/approvals.tests).
 - That no name, reference or part number adds a line, and how each character is shown. Every kind of line is tried with random text in each field, and with each character up to U+2100 (tests/printing.tests).
-- That an assessment is the very same with and without approvals, down to which of several equally good parts it names (tests/model.tests).
+- That an assessment is the very same with and without approvals, down to which of several equally good parts it names (tests/model/).
 - That a reported cycle repeats no part but its first, and that your lookup's failure is passed on unchanged.
-- That the claims say what was meant. Reports and statuses are compared with a model that tries every possibility on five part numbers, even when each question gets a new answer (tests/model.tests).
+- That the claims say what was meant. Reports and statuses are compared with a model that tries every possibility on five part numbers, even when each question gets a new answer (tests/model/).
 - That `stet add` warns of no panic or endless loop (slow/added_to_a_project.sh). That takes a minute on a new machine, so it's run by hand, from this folder.
 - Large inputs, such as a catalog with 500,000 parts in one line of replacements (test/large.stet).
 - That thousands of copies of each part, in any order, fit within limits on time and memory (test/many_copies.stet).
