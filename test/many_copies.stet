@@ -1,9 +1,10 @@
 // An assembly may have thousands of copies of one part, such as a rivet. A check's time and memory
 // have to grow in step with their number, so each case here runs under a limit on both.
 
-import interchange { Assembly, Cycle, Entry, Report, check }
+import interchange { Assembly, Entry, Report, check }
 import random
 import tasks
+import ./limited { passes }
 
 type Catalog = Map<Text, Entry>
 
@@ -77,26 +78,16 @@ fn scales_up(seed: Int) -> Bool {
     and Set.of(large.forbidden_pairs) == Set.of(small.forbidden_pairs)
 }
 
-fn passes(name: Str, is_right: concurrent fn() -> Bool fails Cycle) -> Bool {
-  limits = tasks.Limits { cpu: :total(5s), memory: 256 << 20 }
-  was_right = tasks.isolated(limits: limits, is_right) catch tasks.StopReport(stop) {
-    Console.print("{name}: {stop}")
-    return false
-  }
-
-  if not was_right { Console.print("{name}: wrong answer") }
-  was_right
-}
-
 fn main() -> u8 {
+  limits = tasks.Limits { cpu: :total(5s), memory: 256 << 20 }
   var results: List<Bool> = [
-    passes("rivets of two ages", rivets_of_two_ages),
-    passes("identical rivets", identical_rivets),
-    passes("rivets with many restrictions", rivets_with_many_restrictions),
+    passes("rivets of two ages", limits, rivets_of_two_ages),
+    passes("identical rivets", limits, identical_rivets),
+    passes("rivets with many restrictions", limits, rivets_with_many_restrictions),
   ]
 
   for seed in 0..40 {
-    results.push(passes("drawn case {seed}", () => scales_up(seed)))
+    results.push(passes("drawn case {seed}", limits, () => scales_up(seed)))
   }
 
   if results.has(false) { 1 } else { 0 }

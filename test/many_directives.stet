@@ -1,10 +1,9 @@
 // Checking 2,000 assemblies of 200 parts against 100 directives of a few parts each should take a
 // few seconds at most. Each case here runs under a limit on time and memory.
 
-import interchange {
-  Approval, Assembly, Cycle, Directive, Entry, InvalidDirective, check_directives,
-}
+import interchange { Approval, Assembly, Directive, Entry, check_directives }
 import tasks
+import ./limited { passes }
 
 const line_count = 200
 
@@ -65,26 +64,13 @@ fn many_approvals() -> Bool {
     .all(status => status.directives.all(each => each.verdict() == :approved))
 }
 
-fn passes(name: Str, is_right: concurrent fn() -> Bool fails InvalidDirective | Cycle) -> Bool {
-  start = Clock.monotonic()
-  limits = tasks.Limits { cpu: :total(10s), memory: 1 << 30 }
-  was_right = tasks.isolated(limits: limits, is_right) catch tasks.StopReport(stop) {
-    Console.print("{name}: {stop}")
-    return false
-  }
-
-  Console.print(
-    if was_right { "{name}: {Clock.monotonic() - start}" } else { "{name}: wrong answer" }
-  )
-  was_right
-}
-
 fn main() -> u8 {
+  limits = tasks.Limits { cpu: :total(10s), memory: 1 << 30 }
   results = [
-    passes("short lines of replacements", () => large_fleet(4)),
-    passes("long lines of replacements", () => large_fleet(500)),
-    passes("many copies", many_copies),
-    passes("many approvals", many_approvals),
+    passes("short lines of replacements", limits, () => large_fleet(4)),
+    passes("long lines of replacements", limits, () => large_fleet(500)),
+    passes("many copies", limits, many_copies),
+    passes("many approvals", limits, many_approvals),
   ]
 
   if results.has(false) { 1 } else { 0 }
