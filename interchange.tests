@@ -19,12 +19,12 @@ test "a compliant assembly shows the chains that it relies on" {
   ]
 }
 
-test "an older part doesn't satisfy a directive that names a newer one" {
+test "an older part doesn't meet a requirement for a newer one" {
   report = check_one(["PUMP-2"], ["PUMP-1"])
   expect not report.is_compliant() and report.missing_parts() == ["PUMP-2"]
 }
 
-test "a forbidden pair fails an assembly, even if the directive names neither part" {
+test "a forbidden pair fails an assembly, even if neither part is required" {
   report = check_one(each(["PUMP-1", "SEAL-1"], ["BOLT"], []), ["SEAL-1", "BOLT", "PUMP-3"])
   expect not report.is_compliant() and report.missing_parts().is_empty()
   expect report.forbidden_pairs == [ForbiddenPair { first: "PUMP-3", second: "SEAL-1" }]

@@ -1,4 +1,5 @@
-// Finds the chains of replacements that lead from a required part to newer ones.
+// Finds the chains of replacements that lead from one part to newer ones. That part is the `start`,
+// and is either required or under a directive's `applies_to`.
 
 import ./replacements { Replacements, rank }
 
@@ -22,16 +23,16 @@ pub spec fn is_shortest(replacements: Replacements, parts: [Text], from: Str, to
   }
 }
 
-// A required part and every part that may stand in for it, nearest first. Each has the position of
-// the part that it was found to replace. The required part is first, and has its own position.
+// A start and every part that may stand in for it, nearest first. Each has the position of
+// the part that it was found to replace. The start is first, and has its own position.
 pub type StandIns {
-  pub readonly required: Text,
+  pub readonly start: Text,
   pub readonly source: ProofOnly<Replacements>,
   pub readonly previous: Map<Text, Size>,
   // For each of those parts, the number of steps in its chain.
   depths: List<Int>,
 }
-  claim is_tree(@source, @required, @previous), is_closed(@source, @previous, @previous.size)
+  claim is_tree(@source, @start, @previous), is_closed(@source, @previous, @previous.size)
   claim are_depths(@previous, @depths), has_no_shortcut(@source, @previous, @depths, @previous.size)
 
 // Unlike `key_at`, this has a value everywhere, so a proof needn't assume that it returns.
@@ -40,8 +41,8 @@ spec fn part_at(previous: Map<Text, Size>, at: Int) -> Str {
 }
 
 // Every part but the first replaces an earlier one.
-spec fn is_tree(replacements: Replacements, required: Str, previous: Map<Text, Size>) -> Bool {
-  previous.size > 0 and part_at(previous, 0) == required and every i in 1..previous.size {
+spec fn is_tree(replacements: Replacements, start: Str, previous: Map<Text, Size>) -> Bool {
+  previous.size > 0 and part_at(previous, 0) == start and every i in 1..previous.size {
     previous.value_at(i) < i
       and is_step(replacements, part_at(previous, previous.value_at(i)), part_at(previous, i))
   }
@@ -94,16 +95,16 @@ spec fn is_breadth_first(depths: [Int], at: Int) -> Bool {
 }
 
 // The search is breadth first, so that each chain is as short as it can be.
-pub fn StandIns.find(replacements: Replacements, required: Str) -> StandIns {
-  require replacements.entries.has(required)
-  claim result.required == required and identical(result.source, replacements)
+pub fn StandIns.find(replacements: Replacements, start: Str) -> StandIns {
+  require replacements.entries.has(start)
+  claim result.start == start and identical(result.source, replacements)
 
   var previous = Map<Text, Size>()
-  previous[required] = 0
+  previous[start] = 0
   var depths: List<Int> = [0]
   for at in 0..replacements.entries.size {
     invariant at <= previous.size
-    invariant is_tree(replacements, required, previous), is_closed(replacements, previous, at)
+    invariant is_tree(replacements, start, previous), is_closed(replacements, previous, at)
     invariant are_depths(previous, depths), is_breadth_first(depths, at)
     invariant has_no_shortcut(replacements, previous, depths, at)
 
@@ -111,7 +112,7 @@ pub fn StandIns.find(replacements: Replacements, required: Str) -> StandIns {
     older = copy previous.key_at(at)
     for done, newer in replacements.entries[older].replaced_by {
       invariant at < previous.size and previous.key_at(at) == older
-      invariant is_tree(replacements, required, previous), is_closed(replacements, previous, at)
+      invariant is_tree(replacements, start, previous), is_closed(replacements, previous, at)
       invariant are_depths(previous, depths), is_breadth_first(depths, at)
       invariant has_no_shortcut(replacements, previous, depths, at)
       invariant every i in 0..done { previous.has(replacements.entries[older].replaced_by[i]) }
@@ -125,7 +126,7 @@ pub fn StandIns.find(replacements: Replacements, required: Str) -> StandIns {
 
   // Each stand-in has an entry, so the loop didn't stop before the last of them.
   proof pigeonhole(previous.keys(), part => part, replacements.entries.keys())
-  StandIns { required, source: proof_only(replacements), previous, depths }
+  StandIns { start, source: proof_only(replacements), previous, depths }
 }
 
 pub fn StandIns.has(self, part: Str) -> Bool { @previous.has(part) }
@@ -142,10 +143,10 @@ pub fn StandIns.steps_to(self, part: Str) -> Int {
   @depths[@previous.position(part) else never]
 }
 
-// Returns the chain from the required part to one of its stand-ins, oldest first.
+// Returns the chain from the start to one of its stand-ins, oldest first.
 pub fn StandIns.chain_to(self, part: Str) -> List<Text> {
   require @has(part)
-  claim is_chain(@source, result, @required, part), is_shortest(@source, result, @required, part)
+  claim is_chain(@source, result, @start, part), is_shortest(@source, result, @start, part)
   claim result.size == @depth_of(part) + 1
 
   last = @previous.position(part) else never
@@ -168,7 +169,7 @@ pub fn StandIns.chain_to(self, part: Str) -> List<Text> {
   }
 
   prove every other: List<Text> {
-    if is_chain(@source, other, @required, part) { parts.size <= other.size }
+    if is_chain(@source, other, @start, part) { parts.size <= other.size }
   } by {
     chain_is_no_shorter(self, other, part)
   }
@@ -179,13 +180,13 @@ pub fn StandIns.chain_to(self, part: Str) -> List<Text> {
 
 // No part that a chain leads to is overlooked.
 pub proof fn chain_ends_at_stand_in(stand_ins: StandIns, parts: [Text], to: Str) {
-  require is_chain(stand_ins.source, parts, stand_ins.required, to)
+  require is_chain(stand_ins.source, parts, stand_ins.start, to)
   claim stand_ins.has(to)
 }
 
 // Any chain to a part has at least as many steps as the one that was found.
 pub proof fn chain_is_no_shorter(stand_ins: StandIns, parts: [Text], to: Str) {
-  require is_chain(stand_ins.source, parts, stand_ins.required, to)
+  require is_chain(stand_ins.source, parts, stand_ins.start, to)
   claim stand_ins.has(to) and stand_ins.depth_of(to) < parts.size
   decreases parts.size
 

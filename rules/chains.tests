@@ -1,8 +1,8 @@
 import ./samples { Sample }
 
-fn stand_ins(required: Str, replacements: [(Str, Str)]) -> StandIns {
+fn stand_ins(start: Str, replacements: [(Str, Str)]) -> StandIns {
   sample = Sample(replacements)
-  StandIns.find(Replacements.read([required], part => sample.entry(part)), required)
+  StandIns.find(Replacements.read([start], part => sample.entry(part)), start)
 }
 
 test "a newer part stands in for an older one, but not the reverse" {

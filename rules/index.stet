@@ -1,4 +1,5 @@
-// Finds the installed parts that may stand in for each part that a directive names.
+// Finds the installed parts that may stand in for each named part, which is one that's required or
+// under `applies_to`.
 //
 // Trying each named part against each installed one is too slow for a hundred directives. So the
 // index goes from an installed number straight to the named parts that it may stand in for.
@@ -14,9 +15,7 @@ pub type Index {
   // For each stand-in, the named parts that it's for, by their positions in `stand_ins`.
   named_by_stand_in: Map<Text, List<Size>>,
 }
-  claim every part, found in @stand_ins {
-    found.required == part and identical(found.source, @source)
-  }
+  claim every part, found in @stand_ins { found.start == part and identical(found.source, @source) }
 
   claim is_inverse(@named_by_stand_in, @stand_ins)
 

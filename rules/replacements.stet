@@ -1,4 +1,5 @@
-// Reads the replacements that a directive's parts lead to, and reports a cycle among them.
+// Reads the replacements that some parts lead to, and reports a cycle among them. Those parts are
+// the `starts`, and each is either required or under a directive's `applies_to`.
 
 import ./catalog { Entry, ask, was_answer }
 import ./lines { one_line }
@@ -41,40 +42,40 @@ pub spec fn was_listed_as_route(parts: [Text]) -> Bool {
   parts.size > 0 and every i in 1..parts.size { was_listed(parts[i - 1], parts[i]) }
 }
 
-// Says that the lookup's answers lead round these parts, and to them from a required part.
-pub spec fn was_listed_as_cycle(required: [Text], parts: [Text]) -> Bool {
+// Says that the lookup's answers lead round these parts, and to them from one of the starts.
+pub spec fn was_listed_as_cycle(starts: [Text], parts: [Text]) -> Bool {
   parts.size >= 2
     and parts[0] == parts[parts.size - 1]
     and was_listed_as_route(parts)
-    and was_reached(required, parts[0])
+    and was_reached(starts, parts[0])
 }
 
-spec fn was_reached(required: [Text], part: Str) -> Bool {
+spec fn was_reached(starts: [Text], part: Str) -> Bool {
   any route: List<Text> {
-    was_listed_as_route(route) and required.has(route[0]) and route.has(part)
+    was_listed_as_route(route) and starts.has(route[0]) and route.has(part)
   }
 }
 
-// Says that a part is required, or that the lookup named it as a replacement.
-pub spec fn was_named(required: [Text], part: Str) -> Bool {
-  required.has(part) or any ask(_, _) returned entry { entry.replaced_by.has(part) }
+// Says that a part is one of the starts, or that the lookup named it as a replacement.
+pub spec fn was_named(starts: [Text], part: Str) -> Bool {
+  starts.has(part) or any ask(_, _) returned entry { entry.replaced_by.has(part) }
 }
 
-// Reads the required parts and all that they lead to, asking about each part once.
+// Reads the starts and all that they lead to, asking about each part once.
 pub fn Replacements.read<E>(
-  required: [Text],
+  starts: [Text],
   lookup: readonly fn(Str) -> Entry fails E,
 ) -> Replacements fails Cycle | E {
   claim if succeeds {
-    every part in required { result.entries.has(part) }
+    every part in starts { result.entries.has(part) }
   }
 
   claim if succeeds {
     every part, entry in result.entries { was_answer(part, entry) }
   }
 
-  claim if fails Cycle { parts } { was_listed_as_cycle(required, parts) }
-  claim before ask(part, _) { ask(part, _) never called and was_named(required, part) }
+  claim if fails Cycle { parts } { was_listed_as_cycle(starts, parts) }
+  claim before ask(part, _) { ask(part, _) never called and was_named(starts, part) }
   claim if succeeds {
     every part: Text { ask(part, _) never called or result.entries.has(part) }
   }
@@ -84,8 +85,8 @@ pub fn Replacements.read<E>(
   }
 
   var entries = Map<Text, Entry>()
-  for index, start in required {
-    invariant is_newest_first(entries), every part in required[..index] { entries.has(part) }
+  for index, start in starts {
+    invariant is_newest_first(entries), every part in starts[..index] { entries.has(part) }
     invariant every part, entry in entries { was_answer(part, entry) }
     invariant every part: Text { ask(part, _) never called or entries.has(part) }
     invariant every ask(part, _) returned entry { entries.get(part) == entry }
@@ -96,7 +97,7 @@ pub fn Replacements.read<E>(
     var path: List<Visit> = [Visit { part: start, entry: ask(start, lookup) }]
     var on_path = Set.of([start])
     while not path.is_empty() {
-      invariant is_newest_first(entries), every part in required[..index] { entries.has(part) }
+      invariant is_newest_first(entries), every part in starts[..index] { entries.has(part) }
       invariant every part, entry in entries { was_answer(part, entry) }
       invariant every part: Text {
         ask(part, _) never called or entries.has(part) or on_path.has(part)
@@ -136,8 +137,8 @@ pub fn Replacements.read<E>(
           path[top].done += 1
         } else if on_path.has(next) {
           spec route = path.map(each => each.part)
-          prove was_listed_as_route(route) and required.has(route[0]) and route.has(next)
-          prove was_reached(required, next)
+          prove was_listed_as_route(route) and starts.has(route[0]) and route.has(next)
+          prove was_reached(starts, next)
           fail cycle_back_to(path, next)
         } else {
           on_path.add(next)

@@ -1,11 +1,11 @@
 import ./samples { Sample }
 
-fn read(required: [Text], replacements: [(Str, Str)]) -> Replacements {
+fn read(starts: [Text], replacements: [(Str, Str)]) -> Replacements {
   sample = Sample(replacements)
-  Replacements.read(required, part => sample.entry(part))
+  Replacements.read(starts, part => sample.entry(part))
 }
 
-test "only the required parts and their replacements are read" {
+test "only the starts and their replacements are read" {
   found = read(["B"], [("A", "B"), ("B", "C"), ("C", "D"), ("X", "D")])
   expect found.entries.keys().sorted() == ["B", "C", "D"]
 }

@@ -1,12 +1,12 @@
-// What the package says about one assembly.
+// What the package says about one assembly and a list of required parts.
 
 import ./lines { add_line, one_line }
 import ./mixing { ForbiddenPair }
 
 // How an installed part meets a requirement, or makes a directive apply.
 pub data Chain {
-  // The part that the directive names, and then each replacement in turn, up to the installed part.
-  // It's just one part if the named part itself is installed.
+  // The part that's required or under `applies_to`, and then each replacement in turn, up to the
+  // installed part. It's just one part if that first part itself is installed.
   parts: List<Text>,
   // Where that part is in the assembly's `installed` list.
   position: Size,
@@ -17,7 +17,7 @@ pub type Finding = met(Chain) | missing(Text)
 
 pub data Report {
   assembly: Text,
-  // One for each required part, in the directive's order.
+  // One for each required part, in order.
   findings: List<Finding>,
   forbidden_pairs: List<ForbiddenPair>,
 }
@@ -29,7 +29,7 @@ pub fn Report.is_compliant(self) -> Bool {
   @forbidden_pairs.is_empty() and @findings.all(finding => finding is :met(_))
 }
 
-// The required parts that weren't met, in the directive's order.
+// The required parts that weren't met, in the order that they were listed.
 pub fn Report.missing_parts(self) -> List<Text> {
   claim result.size == @findings.count(finding => finding is :missing(_))
   claim every part: Text { result.has(part) == @findings.has(:missing(part)) }

@@ -66,8 +66,8 @@ pub spec fn count_no_part_twice(findings: [Finding]) -> Bool {
   }
 }
 
-// Says that a part is only called missing if no choice of chains would satisfy the directive, and
-// if every installed part that could stand in for it meets another requirement.
+// Says that a part is only called missing if no choice of chains would meet every required part,
+// and if every installed part that could stand in for it meets another requirement.
 pub spec fn are_complete(
   replacements: Replacements,
   required: [Text],

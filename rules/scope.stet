@@ -34,11 +34,12 @@ pub spec fn is_shortest_cover(
     }
 }
 
-// A chain that hasn't been built: from one of the named parts to an installed position.
-type Route { from: Size, position: Size, steps: Int }
+// A chain's two ends and its length, which are enough to compare it with another before it's built.
+// `from` is a position among the named parts, and `position` is one among the installed parts.
+type Span { from: Size, position: Size, steps: Int }
 
-spec fn is_route(held: Holdings, parts: [Text], found: Route?) -> Bool {
-  if found is some(Route { from, position, steps }) {
+spec fn is_span(held: Holdings, parts: [Text], found: Span?) -> Bool {
+  if found is some(Span { from, position, steps }) {
     from < parts.size
       and position < held.installed.parts.size
       and held.index.stand_ins.has(parts[from])
@@ -47,10 +48,10 @@ spec fn is_route(held: Holdings, parts: [Text], found: Route?) -> Bool {
   }
 }
 
-// Says that a route has been found, which is no longer than the one from `from` to `to`, if any.
-spec fn is_no_longer(held: Holdings, found: Route?, from: Str, to: Str) -> Bool {
+// Says that a span has been found, which is no longer than the one from `from` to `to`, if any.
+spec fn is_no_longer(held: Holdings, found: Span?, from: Str, to: Str) -> Bool {
   if held.index.stand_ins.has(from) and held.index.stand_ins[from].has(to) {
-    found is some(route) and route.steps <= held.index.stand_ins[from].depth_of(to)
+    found is some(span) and span.steps <= held.index.stand_ins[from].depth_of(to)
   }
 }
 
@@ -62,43 +63,43 @@ pub fn shortest_chain(held: Holdings, parts: [Text]) -> Chain? {
   proved require held.index.has_all(parts)
   claim is_shortest_cover(source, parts, installed, result)
 
-  shortest = shortest_route(held, parts)
+  shortest = shortest_span(held, parts)
   prove every part in parts {
     every other: Chain {
       if other.position < installed.size
           and is_chain(source, other.parts, part, installed[other.position]) {
-        shortest is some(route) and route.steps < other.parts.size
+        shortest is some(span) and span.steps < other.parts.size
       }
     }
   } by {
     chain_is_no_shorter(held.index.stand_ins[part], other.parts, installed[other.position])
   }
 
-  Route { from, position, .. } = try shortest
+  Span { from, position, .. } = try shortest
   chain = held.index.stand_ins[parts[from]].chain_to(held.installed.part_at(position))
   proof chain_moves_forward(source, chain, parts[from], installed[position])
   Chain { parts: chain, position }
 }
 
-fn shortest_route(held: Holdings, parts: [Text]) -> Route? {
+fn shortest_span(held: Holdings, parts: [Text]) -> Span? {
   spec installed = held.installed.parts
 
   proved require held.index.has_all(parts)
-  claim is_route(held, parts, result)
+  claim is_span(held, parts, result)
   claim every part in parts {
     every to in installed { is_no_longer(held, result, part, to) }
   }
 
-  var shortest: Route? = none
+  var shortest: Span? = none
   for from, part in parts {
-    invariant is_route(held, parts, shortest)
+    invariant is_span(held, parts, shortest)
     invariant every i in 0..from {
       every to in installed { is_no_longer(held, shortest, parts[i], to) }
     }
 
     groups = held.groups_for(part)
     for done, group in groups {
-      invariant is_route(held, parts, shortest)
+      invariant is_span(held, parts, shortest)
       invariant every i in 0..from {
         every to in installed { is_no_longer(held, shortest, parts[i], to) }
       }
@@ -110,8 +111,8 @@ fn shortest_route(held: Holdings, parts: [Text]) -> Route? {
       prove installed[held.installed.members.value_at(group)[0]]
         == held.installed.members.key_at(group)
       steps = held.index.stand_ins[part].steps_to(held.installed.members.key_at(group))
-      if shortest is some(route) and route.steps <= steps { continue }
-      shortest = Route { from, position: held.installed.members.value_at(group)[0], steps }
+      if shortest is some(span) and span.steps <= steps { continue }
+      shortest = Span { from, position: held.installed.members.value_at(group)[0], steps }
     }
   }
 

@@ -1,4 +1,4 @@
-// Runs checks that are far larger than a real directive, each in a different direction.
+// Runs checks that are far larger than a real one, each in a different direction.
 
 import interchange { Assembly, Cycle, Entry, Report, check }
 

@@ -1,4 +1,4 @@
-// Checks directives of dozens of parts, which are too large for the model that tries everything.
+// Checks lists of dozens of required parts, which are too long for the model that tries everything.
 // It looks at what no claim covers: which requirement a part goes to, and what a reader is shown.
 
 import interchange { Assembly, Entry, Report, check }
