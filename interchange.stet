@@ -14,6 +14,7 @@ import ./rules/directive {
   Judge, are_chain_starts, chain_makes_it_apply, chain_starts, is_chain_start, is_indexed,
   is_right_status, met_leaves_nothing,
 }
+import ./rules/finding
 import ./rules/groups { Groups }
 import ./rules/index { Holdings, Index }
 import ./rules/mixing { are_forbidden_pairs, forbidden_pairs, read_restrictions, was_restricted }
@@ -29,8 +30,8 @@ import ./rules/status
 
 pub type Entry = catalog.Entry
 pub type Report = report.Report
-pub type Finding = report.Finding
-pub type Chain = report.Chain
+pub type Finding = finding.Finding
+pub type Chain = finding.Chain
 pub type ForbiddenPair = mixing.ForbiddenPair
 pub type Cycle = replacements.Cycle
 pub type Directive = directive.Directive

@@ -2,10 +2,10 @@
 
 import ./approval { Approval, approved_by, is_right_reference }
 import ./chains { is_chain }
+import ./finding { Chain, Finding }
 import ./groups { Groups }
 import ./index { Holdings, Index }
 import ./replacements { Replacements }
-import ./report { Chain, Finding }
 import ./requirements {
   are_complete, are_sound, count_no_part_twice, findings_for, miss_fewest, partly_satisfy,
 }

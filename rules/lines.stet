@@ -1,30 +1,22 @@
-// Keeps each printed line to one line. Names, references and part numbers come from the caller, and
-// a line break in one could print a false verdict. Whole lines are escaped, so that none is missed.
+// The wording of the lines that a `Report` and a `Status` both print. Each of those indents them,
+// and escapes them as it adds them.
 
-// Starts a new line, after the first.
-pub fn add_line(edit text: Text, line: Str) {
-  text.push('\n')
-  add_escaped(edit text, line)
+import ./finding { Chain, Finding }
+import ./mixing { ForbiddenPair }
+
+pub fn verdict_line(assembly: Str, is_compliant: Bool) -> Text {
+  "{assembly}: {if is_compliant { "compliant" } else { "NOT COMPLIANT" }}"
 }
 
-pub fn one_line(line: Str) -> Text {
-  var text = ""
-  add_escaped(edit text, line)
-  text
-}
-
-fn add_escaped(edit text: Text, line: Str) {
-  // Nearly every line is plain ASCII, which is faster to add all at once.
-  if line.bytes.all(byte => byte is ' '..='~') { return text.add(line) }
-
-  for c in line.chars {
-    match c {
-      '\n' => text.add("\\n")
-      '\r' => text.add("\\r")
-      '\t' => text.add("\\t")
-      '\u{0}'..='\u{1F}' | '\u{7F}'..='\u{9F}' | '\u{2028}' | '\u{2029}' =>
-        text.add("\\u\{{Int(c).hex(1).upper_ascii()}}")
-      else => text.push_char(c)
-    }
+// Only a directive can call a number unsafe, so in a `Report` no part needs a replacement.
+pub fn finding_line(finding: Finding, needs_replacement: Set<Text> = Set()) -> Text {
+  match finding {
+    :met(chain) => "met: {chain_text(chain)}"
+    :missing(part) if needs_replacement.has(part) => "missing: a replacement for {part}"
+    :missing(part) => "missing: {part}"
   }
 }
+
+pub fn pair_line(pair: ForbiddenPair) -> Text { "forbidden pair: {pair.first} with {pair.second}" }
+
+pub fn chain_text(chain: Chain) -> Text { chain.parts.join(" -> ") }

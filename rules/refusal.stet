@@ -1,7 +1,7 @@
 // Finds a directive with a gap that would pass an assembly, such as a blank cell in a sheet leaves.
 
 import ./directive { Directive }
-import ./lines { one_line }
+import ./escaping { one_line }
 
 // Why a call was refused. Places count from 0, and are printed from 1.
 pub data InvalidDirective {

@@ -2,7 +2,7 @@
 // the `starts`, and each is either required or under a directive's `applies_to`.
 
 import ./catalog { Entry, ask, was_answer }
-import ./lines { one_line }
+import ./escaping { one_line }
 
 // Each part is replaced by the next, and the last is the first one again.
 pub data Cycle { parts: List<Text> }

@@ -1,19 +1,9 @@
 // What the package says about one assembly and a list of required parts.
 
-import ./lines { add_line, one_line }
+import ./escaping { add_line, one_line }
+import ./finding { Finding }
+import ./lines { finding_line, pair_line, verdict_line }
 import ./mixing { ForbiddenPair }
-
-// How an installed part meets a requirement, or makes a directive apply.
-pub data Chain {
-  // The part that's required or under `applies_to`, and then each replacement in turn, up to the
-  // installed part. It's just one part if that first part itself is installed.
-  parts: List<Text>,
-  // Where that part is in the assembly's `installed` list.
-  position: Size,
-}
-
-// What was found for one required part.
-pub type Finding = met(Chain) | missing(Text)
 
 pub data Report {
   assembly: Text,
@@ -46,19 +36,3 @@ Report is Shown {
     text
   }
 }
-
-// A `Status` prints these same lines.
-pub fn verdict_line(assembly: Str, is_compliant: Bool) -> Text {
-  "{assembly}: {if is_compliant { "compliant" } else { "NOT COMPLIANT" }}"
-}
-
-pub fn finding_line(finding: Finding) -> Text {
-  match finding {
-    :met(chain) => "met: {chain_text(chain)}"
-    :missing(part) => "missing: {part}"
-  }
-}
-
-pub fn pair_line(pair: ForbiddenPair) -> Text { "forbidden pair: {pair.first} with {pair.second}" }
-
-pub fn chain_text(chain: Chain) -> Text { chain.parts.join(" -> ") }

@@ -1,8 +1,9 @@
 // What the package says about one assembly and a list of directives.
 
-import ./lines { add_line, one_line }
+import ./escaping { add_line, one_line }
+import ./finding { Chain, Finding }
+import ./lines { chain_text, finding_line, pair_line, verdict_line }
 import ./mixing { ForbiddenPair }
-import ./report { Chain, Finding, chain_text, finding_line, pair_line, verdict_line }
 
 pub data Status {
   assembly: Text,
@@ -90,11 +91,15 @@ Status is Shown {
   }
 }
 
+// The verdict's words, and then the reference of an approval that counted.
 fn verdict_text(directive: DirectiveStatus) -> Text {
-  match (directive.verdict(), directive.approved_by) {
-    (:approved, some(reference)) => "approved by {reference}"
-    (verdict, _) => verdict.words
+  verdict = directive.verdict()
+  var text: Text = verdict.words
+  if verdict is :approved and directive.approved_by is some(reference) {
+    text.add(" by {reference}")
   }
+
+  text
 }
 
 fn add_reasons(edit text: Text, found: Assessment) {
@@ -105,11 +110,7 @@ fn add_reasons(edit text: Text, found: Assessment) {
 
   needs_replacement = Set.of(found.needs_replacement)
   for finding in found.findings {
-    if finding is :missing(part) and needs_replacement.has(part) {
-      add_line(edit text, "    missing: a replacement for {part}")
-    } else {
-      add_line(edit text, "    {finding_line(finding)}")
-    }
+    add_line(edit text, "    {finding_line(finding, needs_replacement)}")
   }
 
   for unsafe in found.unsafe_parts {
