@@ -1,6 +1,6 @@
 // Finds the approval that lets an assembly comply with a directive in another way.
 
-import ./status { Assessment }
+import ./status { Assessment, is_excusable }
 
 // `directive` is a directive's exact name, and `reference` is the authority's, such as AMOC-17.
 // An approval whose reference is blank is ignored, since an auditor would have nothing to look up.
@@ -27,24 +27,25 @@ pub spec fn is_right_reference(
   assessment: Assessment?,
   reference: Text?,
 ) -> Bool {
-  is_excusable = assessment is some(found)
+  only_lacks_parts = assessment is some(found)
     and found.unsafe_parts.size == 0
     and not (every finding in found.findings { finding is :met(_) })
   if reference is some(shown) {
-    is_excusable and is_first_reference(approvals, name, shown)
+    only_lacks_parts and is_first_reference(approvals, name, shown)
   } else {
-    not is_excusable or every approval in approvals { not counts_for(approval, name) }
+    not only_lacks_parts or every approval in approvals { not counts_for(approval, name) }
   }
 }
 
-// Returns the reference of the first approval for this directive, if it applies and a part is
-// missing. No approval counts while one of its unsafe parts is installed.
+// Returns the reference of the first approval for this directive. Callers read it as well as the
+// verdict, so it's none if the approval wouldn't count.
 pub fn approved_by(approvals: [Approval], name: Str, assessment: Assessment?) -> Text? {
   claim is_right_reference(approvals, name, assessment, result)
 
   found = try assessment
+  if not is_excusable(found) { return none }
+
   approval =
     try approvals.first_where(each => each.directive == name and not each.reference.is_blank())
-  is_needed = found.findings.any(finding => finding is :missing(_))
-  if is_needed and found.unsafe_parts.is_empty() { approval.reference } else { none }
+  approval.reference
 }

@@ -46,8 +46,12 @@ pub table Verdict | words: Str {
   approved        | "approved"
 }
 
-// A directive that applies is met if no part is missing and no unsafe part is installed. An
-// approval excuses missing parts, but never an unsafe one.
+// The one rule for when an approval counts: it excuses missing parts, but never an unsafe one.
+pub fn is_excusable(found: Assessment) -> Bool {
+  found.unsafe_parts.is_empty() and found.findings.any(finding => finding is :missing(_))
+}
+
+// A directive that applies is met if no part is missing and no unsafe part is installed.
 pub fn DirectiveStatus.verdict(self) -> Verdict {
   claim (result is :not_applicable) == (@assessment is none)
   claim if @assessment is some(found) {
@@ -62,9 +66,12 @@ pub fn DirectiveStatus.verdict(self) -> Verdict {
       and any finding in found.findings { finding is :missing(_) })
 
   found = @assessment else return :not_applicable
-  if not found.unsafe_parts.is_empty() { return :not_met }
-  if found.findings.all(finding => finding is :met(_)) { return :met }
-  if @approved_by is none { :not_met } else { :approved }
+
+  // A caller can build or edit a status, so a reference alone doesn't make it approved.
+  if @approved_by is not none and is_excusable(found) { return :approved }
+
+  is_met = found.unsafe_parts.is_empty() and found.findings.all(finding => finding is :met(_))
+  if is_met { :met } else { :not_met }
 }
 
 // An assembly complies if every directive that applies is met or approved, and it has no forbidden
