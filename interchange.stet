@@ -10,22 +10,19 @@ must terminate
 import ./rules/approval
 import ./rules/catalog { ask, was_answer }
 import ./rules/chains { is_step, route_is_chain }
-import ./rules/directive {
-  Judge, are_chain_starts, chain_makes_it_apply, chain_starts, is_chain_start, is_indexed,
-  is_right_status, met_leaves_nothing,
-}
+import ./rules/directive { are_chain_starts, chain_starts, is_chain_start }
 import ./rules/finding
 import ./rules/groups { Groups }
 import ./rules/index { Holdings, Index }
+import ./rules/judge { Judge, is_indexed, is_right_status }
+import ./rules/lemmas { chain_makes_it_apply, passing_leaves_nothing_unsafe }
 import ./rules/mixing { are_forbidden_pairs, forbidden_pairs, read_restrictions, was_restricted }
 import ./rules/refusal { first_invalid, is_first_invalid, is_valid }
 import ./rules/replacements {
   Replacements, was_listed, was_listed_as_cycle, was_listed_as_route, was_named,
 }
 import ./rules/report
-import ./rules/requirements {
-  are_complete, are_sound, count_no_part_twice, findings_for, miss_fewest,
-}
+import ./rules/requirements { are_right_findings, are_sound, count_no_part_twice, findings_for }
 import ./rules/status
 
 pub type Entry = catalog.Entry
@@ -72,7 +69,7 @@ pub fn check<E>(
   claim if succeeds {
     any Replacements.read(_, _) returned replacements {
       are_answers(replacements, required) and every i in 0..assemblies.size {
-        has_right_findings(replacements, required, assemblies[i].installed, result[i])
+        are_right_findings(replacements, required, assemblies[i].installed, [], result[i].findings)
       }
     }
   }
@@ -109,7 +106,7 @@ pub fn check<E>(
     invariant reports.size == done
     invariant every i in 0..done { reports[i].assembly == assemblies[i].name }
     invariant every i in 0..done {
-      has_right_findings(index.source, required, assemblies[i].installed, reports[i])
+      are_right_findings(index.source, required, assemblies[i].installed, [], reports[i].findings)
     }
 
     invariant every i in 0..done {
@@ -300,7 +297,7 @@ pub fn check_directives<E>(
       }
     }
   } by {
-    met_leaves_nothing(
+    passing_leaves_nothing_unsafe(
       replacements,
       each,
       assemblies[i].installed,
@@ -364,18 +361,6 @@ fn installed_parts(assemblies: [Assembly]) -> Set<Text> {
 spec fn are_answers(replacements: Replacements, required: [Text]) -> Bool {
   (every part in required { replacements.entries.has(part) })
     and every part, entry in replacements.entries { was_answer(part, entry) }
-}
-
-spec fn has_right_findings(
-  replacements: Replacements,
-  required: [Text],
-  installed: [Text],
-  report: Report,
-) -> Bool {
-  are_sound(replacements, required, installed, [], report.findings)
-    and count_no_part_twice(report.findings)
-    and are_complete(replacements, required, installed, [], report.findings)
-    and miss_fewest(replacements, required, installed, [], report.findings)
 }
 
 spec fn are_right_statuses(

@@ -9,8 +9,22 @@ import ./groups { Groups }
 import ./index { Holdings }
 import ./replacements { Replacements }
 
+// Says all that has to be true of the findings for a list of required parts.
+pub spec fn are_right_findings(
+  replacements: Replacements,
+  required: [Text],
+  installed: [Text],
+  unsafe: [Text],
+  findings: [Finding],
+) -> Bool {
+  are_sound(replacements, required, installed, unsafe, findings)
+    and count_no_part_twice(findings)
+    and are_complete(replacements, required, installed, unsafe, findings)
+    and miss_fewest(replacements, required, installed, unsafe, findings)
+}
+
 // Says that a chain leads from a required part to an installed one that isn't unsafe.
-pub spec fn meets(
+spec fn meets(
   replacements: Replacements,
   part: Str,
   installed: [Text],
@@ -23,7 +37,7 @@ pub spec fn meets(
 }
 
 // Says that these chains meet every required part, each with a different installed part.
-pub spec fn satisfy(
+spec fn satisfy(
   replacements: Replacements,
   required: [Text],
   installed: [Text],
@@ -68,7 +82,7 @@ pub spec fn count_no_part_twice(findings: [Finding]) -> Bool {
 
 // Says that a part is only called missing if no choice of chains would meet every required part,
 // and if every installed part that could stand in for it meets another requirement.
-pub spec fn are_complete(
+spec fn are_complete(
   replacements: Replacements,
   required: [Text],
   installed: [Text],
@@ -106,7 +120,7 @@ pub spec fn partly_satisfy(
 }
 
 // Says that no choice of chains would meet more of the required parts.
-pub spec fn miss_fewest(
+spec fn miss_fewest(
   replacements: Replacements,
   required: [Text],
   installed: [Text],
@@ -130,10 +144,7 @@ pub fn findings_for(held: Holdings, required: Groups, unsafe: Groups) -> List<Fi
   spec installed = held.installed.parts
 
   proved require held.index.has_all(required.parts)
-  claim are_sound(source, required.parts, installed, unsafe.parts, result),
-    count_no_part_twice(result)
-  claim are_complete(source, required.parts, installed, unsafe.parts, result)
-  claim miss_fewest(source, required.parts, installed, unsafe.parts, result)
+  claim are_right_findings(source, required.parts, installed, unsafe.parts, result)
 
   chosen = choose(held, required, unsafe)
   var findings = List<Finding>()

@@ -1,4 +1,7 @@
+import ./directive { chain_starts }
+import ./finding { Chain }
 import ./samples { Sample }
+import ./status { UnsafePart }
 
 fn judged(directive: Directive, installed: [Text]) -> DirectiveStatus {
   sample = Sample([("A1", "A2"), ("A2", "A3")])
