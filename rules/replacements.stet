@@ -56,9 +56,9 @@ spec fn was_reached(starts: [Text], part: Str) -> Bool {
   }
 }
 
-// Says that a part is one of the starts, or that the lookup named it as a replacement.
-pub spec fn was_named(starts: [Text], part: Str) -> Bool {
-  starts.has(part) or any ask(_, _) returned entry { entry.replaced_by.has(part) }
+// Says that one of the lookup's answers named this part as a replacement.
+pub spec fn was_a_replacement(part: Str) -> Bool {
+  any ask(_, _) returned entry { entry.replaced_by.has(part) }
 }
 
 // Reads the starts and all that they lead to, asking about each part once.
@@ -75,7 +75,10 @@ pub fn Replacements.read<E>(
   }
 
   claim if fails Cycle { parts } { was_listed_as_cycle(starts, parts) }
-  claim before ask(part, _) { ask(part, _) never called and was_named(starts, part) }
+  claim before ask(part, _) {
+    ask(part, _) never called and (starts.has(part) or was_a_replacement(part))
+  }
+
   claim if succeeds {
     every part: Text { ask(part, _) never called or result.entries.has(part) }
   }
