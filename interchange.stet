@@ -117,14 +117,18 @@ pub fn check_directives<E>(
   restrictions = read_restrictions(parts, replacements.entries, lookup)
   statuses = statuses_for(assemblies, directives, Index(starts, replacements), restrictions)
 
-  prove are_listed_restrictions(parts, restrictions)
-  prove are_listed_steps(replacements)
-  prove every route: List<Text> {
-    if was_listed_as_route(route) { follows_entries(replacements, route) }
+  // A lemma can't ask about the lookup's calls, so the first three steps tie those to the data.
+  proof {
+    prove are_listed_restrictions(parts, restrictions)
+    prove are_listed_steps(replacements)
+    prove every route: List<Text> {
+      if was_listed_as_route(route) { follows_entries(replacements, route) }
+    }
+
+    routes_make_directives_apply(replacements, directives, assemblies, statuses)
+    passing_leaves_nothing_unsafe(replacements, directives, assemblies, statuses)
   }
 
-  proof routes_make_directives_apply(replacements, directives, assemblies, statuses)
-  proof passing_leaves_nothing_unsafe(replacements, directives, assemblies, statuses)
   statuses
 }
 

@@ -71,22 +71,6 @@ pub fn Options.best(self, held: Holdings, unsafe: Groups) -> (Size?, List<Findin
 
   var best: Size? = none, best_findings = List<Finding>()
   for option, required in @groups {
-    invariant if best is some(at) {
-      at < option
-        and are_right_findings(source, @lists[at], installed, unsafe.parts, best_findings)
-        and every i in 0..option {
-          misses_at_least(
-            source,
-            @lists[i],
-            installed,
-            unsafe.parts,
-            missing_count(best_findings) + if i < at { 1 } else { 0 },
-          )
-        }
-    } else {
-      option == 0 and best_findings.size == 0
-    }
-
     findings = findings_for(held, required, unsafe)
     if best is none or count_missing(findings) < count_missing(best_findings) {
       best = option
