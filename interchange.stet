@@ -12,7 +12,6 @@ must terminate
 import ./rules/approval
 import ./rules/catalog { ask }
 import ./rules/directive { chain_starts }
-import ./rules/finding
 import ./rules/fleet { installed_or_unsafe_parts, installed_parts, reports_for, statuses_for }
 import ./rules/index { Index }
 import ./rules/lemmas {
@@ -31,11 +30,12 @@ import ./rules/replacements {
 import ./rules/report
 import ./rules/status
 
-pub type Assembly = fleet.Assembly
+// Don't move a public type to another file. Stet knows a saved type by where it's declared, so a
+// caller who has saved one would no longer compile.
 pub type Entry = catalog.Entry
 pub type Report = report.Report
-pub type Finding = finding.Finding
-pub type Chain = finding.Chain
+pub type Finding = report.Finding
+pub type Chain = report.Chain
 pub type ForbiddenPair = mixing.ForbiddenPair
 pub type Cycle = replacements.Cycle
 pub type Directive = directive.Directive
@@ -46,6 +46,10 @@ pub type DirectiveStatus = status.DirectiveStatus
 pub type Verdict = status.Verdict
 pub type Assessment = status.Assessment
 pub type UnsafePart = status.UnsafePart
+
+// `installed` has a part number for each part, so a number is repeated if there are several.
+// Only `check_directives` looks at `approvals`.
+pub data Assembly { name: Text, installed: List<Text>, approvals: List<Approval> = [] }
 
 // Returns a status for each assembly, in order. Each directive is judged alone, so one installed
 // part may serve several. An assembly's approval for a directive excuses its missing parts, unless

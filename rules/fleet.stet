@@ -1,5 +1,6 @@
 // Judges each assembly of a fleet, once all that's needed has been read from the catalog.
 
+import ../interchange { Assembly }
 import ./approval { Approval }
 import ./directive { Directive }
 import ./groups { Groups }
@@ -10,10 +11,6 @@ import ./replacements { Replacements }
 import ./report { Report }
 import ./requirements { are_right_findings, findings_for }
 import ./status { DirectiveStatus, Status }
-
-// `installed` has a part number for each part, so a number is repeated if there are several.
-// Only `check_directives` looks at `approvals`.
-pub data Assembly { name: Text, installed: List<Text>, approvals: List<Approval> = [] }
 
 pub fn statuses_for(
   assemblies: [Assembly],

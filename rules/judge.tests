@@ -1,5 +1,5 @@
 import ./directive { chain_starts }
-import ./finding { Chain }
+import ./report { Chain }
 import ./samples { Sample }
 import ./status { UnsafePart }
 

@@ -1,11 +1,12 @@
 // The steps that the proof of `check_directives` needs. Nothing here is part of a promise.
 
+import ../interchange { Assembly }
 import ./chains { is_chain, is_step, route_is_chain }
 import ./directive { Directive }
-import ./finding { Chain, Finding }
-import ./fleet { Assembly, are_judged }
+import ./fleet { are_judged }
 import ./mixing { Restrictions, was_restricted }
 import ./replacements { Replacements, was_listed }
+import ./report { Chain, Finding }
 import ./requirements { count_no_part_twice }
 import ./scope { covers }
 import ./status { DirectiveStatus, Status }

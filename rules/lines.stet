@@ -1,8 +1,8 @@
 // The wording of the lines that a `Report` and a `Status` both print. Each of those indents them,
 // and escapes them as it adds them.
 
-import ./finding { Chain, Finding }
 import ./mixing { ForbiddenPair }
+import ./report { Chain, Finding }
 
 pub fn verdict_line(assembly: Str, is_compliant: Bool) -> Text {
   "{assembly}: {if is_compliant { "compliant" } else { "NOT COMPLIANT" }}"

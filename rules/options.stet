@@ -1,9 +1,9 @@
 // Chooses the option of a directive that an assembly comes closest to meeting.
 
-import ./finding { Chain, Finding }
 import ./groups { Groups }
 import ./index { Holdings }
 import ./replacements { Replacements }
+import ./report { Chain, Finding }
 import ./requirements { are_right_findings, findings_for, partly_satisfy }
 
 // The findings are right for the option that's shown. However the parts were shared out, a later

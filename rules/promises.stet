@@ -1,12 +1,12 @@
 // Defines the words in which the two calls make their claims. Editing one changes what's promised.
 
+import ../interchange { Assembly }
 import ./catalog { ask, was_answer }
 import ./directive { Directive, are_chain_starts, chain_starts, is_chain_start }
-import ./finding { Chain, Finding }
-import ./fleet { Assembly, are_judged }
+import ./fleet { are_judged }
 import ./mixing { ForbiddenPair, are_forbidden_pairs, read_restrictions, was_restricted }
 import ./replacements { Replacements, was_listed, was_listed_as_cycle, was_listed_as_route }
-import ./report { Report }
+import ./report { Chain, Finding, Report }
 import ./requirements { are_right_findings, count_no_part_twice }
 import ./status { Assessment, DirectiveStatus, Status }
 

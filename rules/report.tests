@@ -1,5 +1,3 @@
-import ./finding { Chain }
-
 test "a report prints its verdict and its reasons" {
   met: Finding = :met(Chain { parts: ["A", "B"], position: 0 })
   pair = ForbiddenPair { first: "B", second: "X" }

@@ -4,10 +4,10 @@ import ./assignment { Puzzle, assign, is_choice, met_count }
 import ./chains {
   StandIns, chain_ends_at_stand_in, chain_moves_forward, is_chain, is_shortest, only_moves_forward,
 }
-import ./finding { Chain, Finding }
 import ./groups { Groups }
 import ./index { Holdings }
 import ./replacements { Replacements }
+import ./report { Chain, Finding }
 
 // Says all that has to be true of the findings for a list of required parts.
 pub spec fn are_right_findings(

@@ -1,9 +1,9 @@
 // Finds out whether an assembly holds one of the parts that a directive applies to.
 
 import ./chains { chain_moves_forward, chain_is_no_shorter, is_chain, only_moves_forward }
-import ./finding { Chain }
 import ./index { Holdings }
 import ./replacements { Replacements }
+import ./report { Chain }
 
 // Says that a chain leads from one of these parts to an installed one.
 pub spec fn covers(

@@ -1,9 +1,9 @@
 // What the package says about one assembly and a list of directives.
 
 import ./escaping { add_line, one_line }
-import ./finding { Chain, Finding }
 import ./lines { chain_text, finding_line, pair_line, verdict_line }
 import ./mixing { ForbiddenPair }
+import ./report { Chain, Finding }
 
 pub data Status {
   assembly: Text,

@@ -1,7 +1,7 @@
 // Finds a directive's unsafe numbers on an assembly, and among the parts that it's missing.
 
-import ./finding { Finding }
 import ./groups { Groups }
+import ./report { Finding }
 import ./status { UnsafePart }
 
 // Says that these are just the unsafe numbers that are installed, each once, with all its copies.
